@@ -1,0 +1,21 @@
+# Notes
+
+## Open questions
+- **Who pays where new shadows overlap?** The spec only says that the loss counts once. Each minute
+  goes to the proposal whose shadow stands highest over the cell, and in a tie to the nearer one.
+  So dropping a proposal may give back less than its share, if another's shadow lies under its own.
+  To see what one proposal takes alone, run it alone.
+- **Is building on a park a loss of sunlight?** A height map can't tell a roof from a new mound, so
+  a changed cell is measured at its new surface. A park's report counts its changed cells, so that
+  this isn't missed.
+- **Does sunlight that a demolition gives back offset a loss?** It doesn't. It's reported apart.
+
+## Rules that must always hold
+1. A cell gets a sun's minutes exactly when nothing between it and that sun is in the way, however
+   many rows back that is.
+2. Raising a building never adds sunlight to an unchanged cell.
+3. Ground already in shade is never counted as a new loss.
+4. Each park's attributed losses add up exactly to its total, with overlapping shadows counted once.
+5. A proposal is never charged for a loss that it had no part in.
+6. Each park is reported once, with its last row, and none of its cells is left out.
+7. A row that's refused changes nothing.
