@@ -1,0 +1,67 @@
+// A sun position, and the path that its rays take over the grid.
+//
+// A ray moves one cell at a time along the axis that it follows more closely. Its position on the
+// other axis is rounded to a cell, and its height to a millimeter. What's rounded is always the
+// whole distance so far, so the error doesn't grow with the length of a shadow.
+
+// The range leaves room to subtract any fall from any height in 32 bits.
+pub const max_height = 500_000_000
+
+// A fall of this much takes any shadow down to any surface, so a steeper one would change nothing.
+pub const max_fall = 2 * max_height
+
+// The sun repeats itself after a year, so no study needs more minutes than a leap year has.
+pub const max_minutes = 527_040
+
+// Millimeters above any level that the whole map shares.
+pub type Height = i32 where -max_height <= it <= max_height
+
+pub type Fall = i32 where 0 <= it <= max_fall
+pub type Minutes = u32 where it <= max_minutes
+pub type Columns = Int where -1_000_000 <= it <= 1_000_000
+pub type Rows = Int where 0 <= it <= 1_000_000
+pub type Millimeters = Int where 1 <= it <= 1_000_000_000_000
+
+// A sun position, given as the direction in which its light travels. Only the ratios of `columns`,
+// `rows` and `drop` matter, so scale them up until rounding does no harm.
+pub data Sun {
+  // How many cells the light moves toward higher columns. It's negative toward lower ones.
+  columns: Columns,
+  // How many cells it moves toward later rows meanwhile.
+  rows: Rows,
+  // How many millimeters it descends meanwhile.
+  drop: Millimeters,
+  // How long the sun counts as being here.
+  minutes: Minutes,
+}
+
+// One move of a ray along its main axis.
+pub data Step {
+  // Whether it also moves one cell along the other axis.
+  is_diagonal: Bool,
+  fall: Fall,
+}
+
+// Whether the main axis is the one along a row, so that a ray may cross many cells of each.
+pub fn Sun.is_sideways(self) -> Bool { @columns.abs() > @rows }
+
+// Returns the step by which a ray enters row number `n`. If the sun is sideways, `n` instead counts
+// the columns from the sunward edge.
+pub fn Sun.step(self, n: Size) -> Step {
+  length = max(@columns.abs(), @rows)
+  if length == 0 { return Step { is_diagonal: false, fall: max_fall } }  // It's straight overhead.
+
+  phase = n % length
+  Step {
+    is_diagonal: portion(min(@columns.abs(), @rows), phase, length) > 0,
+    fall: i32(min(portion(@drop, phase, length), max_fall)),
+  }
+}
+
+// Spreads `amount` evenly over `length` steps, and returns the part for step number `phase`.
+fn portion(amount: Int, phase: Int, length: Int) -> Int {
+  require 0 <= amount <= 1_000_000_000_000, 0 <= phase < length <= 1_000_000
+  claim result >= 0
+
+  (amount * (phase + 1) + length / 2) / length - (amount * phase + length / 2) / length
+}
