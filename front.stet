@@ -1,7 +1,7 @@
 // The shadows of one sun, carried from each row to the next.
 
-import ./row { Row }
-import ./sun { Fall, Height, Step, Sun, max_height }
+import ./row { Light, Row }
+import ./sun { Height, Step, Sun, max_height }
 
 // What a ray brings from outside the map, which is too low to shade anything.
 const no_shadow = -max_height
@@ -52,6 +52,19 @@ pub fn Front.was_lit(self, row: Row, x: Size) -> Bool { @before[x] == row.existi
 
 // The same once the proposals are built.
 pub fn Front.is_lit(self, row: Row, x: Size) -> Bool { @after[x] == row.proposed[x] }
+
+// Adds this sun's minutes to the totals of the latest row.
+pub simd fn Front.add_light(self, row: Row, edit light: Light) {
+  require row.has_width(@width), light.has_width(@width)
+
+  minutes = @sun.minutes
+  for x in 0..@width {
+    (was_lit, is_lit) = (@was_lit(row, x), @is_lit(row, x))
+    light.before[x] += if was_lit { minutes } else { 0 }
+    light.after[x] += if is_lit { minutes } else { 0 }
+    light.lost[x] += if was_lit and not is_lit { minutes } else { 0 }
+  }
+}
 
 // Every ray enters the row by the same step, so the cells are independent of each other.
 simd fn carry_forward(edit tops: [Height], heights: [Height], step: Step, is_rightward: Bool) {

@@ -1,4 +1,4 @@
-// One row of the map, as the caller pushes it.
+// One row of the map, as the caller pushes it, and the sunlight that it gets.
 
 import ./sun { Height }
 
@@ -12,4 +12,23 @@ pub data Row {
 
 pub fn Row.has_width(self, width: Size) -> Bool {
   @existing.size == width and @proposed.size == width
+}
+
+// The minutes of sunlight on each cell of a row.
+pub data Light {
+  // In the existing city.
+  before: List<u32>,
+  // In the proposed city.
+  after: List<u32>,
+  // The minutes in which the cell is lit today and would be shaded. It's more than `before - after`
+  // if a demolition gives the cell other minutes.
+  lost: List<u32>,
+}
+
+pub fn Light.dark(width: Size) -> Light {
+  Light { before: List.filled(width, 0), after: List.filled(width, 0), lost: List.filled(width, 0) }
+}
+
+pub fn Light.has_width(self, width: Size) -> Bool {
+  @before.size == width and @after.size == width and @lost.size == width
 }

@@ -1,0 +1,115 @@
+import random
+import ./model
+import ./sun { Height, max_height }
+
+const noon = Sun { columns: 0, rows: 1, drop: 1000, minutes: 60 }
+
+// Takes heights in meters.
+fn row_of(existing: [Int], proposed: [Int]) -> Row {
+  Row {
+    existing: existing.map(h => Height(1000 * h)),
+    proposed: proposed.map(h => Height(1000 * h)),
+  }
+}
+
+fn sweep(rows: [Row], suns: [Sun]) -> List<Light> {
+  var mapper = Mapper(rows[0].existing.size, suns), lights = List<Light>()
+  for row in rows { lights.push(mapper.push(row)) }
+  lights
+}
+
+// The numbers are small, so that shadows often overlap, tie and graze.
+fn random_city(edit rng: random.Rng) -> List<Row> {
+  width = 1 + rng.below(11)
+  var rows = List<Row>()
+  for _ in 0..1 + rng.below(9) {
+    var row = Row { existing: [], proposed: [] }
+    for _ in 0..width {
+      height = if rng.below(4) == 0 { rng.below(9) - 2 } else { 0 }
+      row.existing.push(Height(height))
+      row.proposed.push(Height(if rng.below(4) == 0 { rng.below(12) - 2 } else { height }))
+    }
+
+    rows.push(row)
+  }
+
+  rows
+}
+
+fn random_suns(edit rng: random.Rng) -> List<Sun> {
+  var suns = List<Sun>()
+  for _ in 0..1 + rng.below(4) {
+    suns.push(Sun {
+      columns: rng.below(11) - 5,
+      rows: rng.below(5),
+      drop: 1 + rng.below(8),
+      minutes: u32(rng.below(90)),
+    })
+  }
+
+  suns
+}
+
+test "each cell adds up the minutes of the suns that reach it" {
+  slanted = Sun { columns: 1, rows: 1, drop: 1000, minutes: 15 }
+  lights = sweep([row_of([0, 0], [5, 0]), row_of([0, 0], [0, 0])], [noon, slanted])
+  expect lights[1] == Light { before: [75, 75], after: [15, 60], lost: [60, 15] }
+}
+
+test "ground that's already in shade isn't a new loss" {
+  lights = sweep([row_of([2], [3]), row_of([0], [0]), row_of([0], [0]), row_of([0], [0])], [noon])
+  expect lights.map(light => light.after[0]) == [60, 0, 0, 60]
+  expect lights.map(light => light.lost[0]) == [0, 0, 60, 0]
+}
+
+test "minutes that a demolition gives back don't hide a loss" {
+  slanted = Sun { columns: 1, rows: 1, drop: 1000, minutes: 60 }
+  lights = sweep([row_of([5, 0], [0, 5]), row_of([0, 0], [0, 0])], [noon, slanted])
+  expect (lights[1].before[1], lights[1].after[1], lights[1].lost[1]) == (60, 60, 60)
+}
+
+test "a row of the wrong width is refused, and the sweep can go on" {
+  var mapper = Mapper(1, [noon])
+  _ = mapper.push(row_of([2], [2]))
+  expect mapper.push(row_of([0, 0], [0])) fails :wrong_width(expected: 1)
+  expect mapper.push(row_of([0], [])) fails :wrong_width(expected: 1)
+  expect mapper.push(row_of([0], [0])).after == [0]
+}
+
+test "a sweep covers at most a year" {
+  year = Sun { ..noon, minutes: max_minutes }
+  expect sweep([row_of([0], [0])], [year])[0].after == [max_minutes]
+  expect Mapper(1, [year, Sun { ..noon, minutes: 1 }]) fails :more_than_a_year
+}
+
+test "there may be no suns, or no columns" {
+  expect sweep([row_of([1], [2])], []) == [Light.dark(1)]
+  expect sweep([row_of([], []), row_of([], [])], [Sun { ..noon, columns: each(-2, -1, 1, 2) }])
+    == [Light.dark(0), Light.dark(0)]
+}
+
+test "the light is what the model sees from each cell" (seed: u64) {
+  var rng = random.new(seed)
+  (rows, suns) = (random_city(edit rng), random_suns(edit rng))
+  for y, light in sweep(rows, suns) { expect light == model.light_on(rows, suns, y) }
+}
+
+test "the model agrees for any sun and any heights" (sun: Sun, heights: [[Height; 4]; 4]) {
+  rows = heights.map(line => Row { existing: copy line[..], proposed: line.reversed() })
+  for y, light in sweep(rows, [sun]) { expect light == model.light_on(rows, [sun], y) }
+}
+
+test "raising a building never adds sunlight to an unchanged cell" (seed: u64) {
+  var rng = random.new(seed)
+  (rows, suns) = (random_city(edit rng), random_suns(edit rng))
+  (raised_x, raised_y) = (rng.below(rows[0].existing.size), rng.below(rows.size))
+  var raised = copy rows
+  raised[raised_y].proposed[raised_x] += i32(1 + rng.below(9))
+
+  (low, high) = (sweep(rows, suns), sweep(raised, suns))
+  for y, row in rows {
+    for x in 0..row.existing.size {
+      if (x, y) != (raised_x, raised_y) { expect high[y].after[x] <= low[y].after[x] }
+    }
+  }
+}
