@@ -1,33 +1,55 @@
 // The shadows of one sun, carried from each row to the next.
 
-import ./row { Light, Row }
-import ./sun { Height, Step, Sun, max_height }
+import ./row { Light, ProposalId, Row, no_proposal }
+import ./sun { Fall, Height, Step, Sun, max_height }
+
+// What a ray carries over a cell. The cell's *top* is the height above which there's sunlight.
+// That's its own surface if it's lit, and otherwise the upper edge of the shadow that covers it.
+data Ray {
+  // The top in the existing city, and in the proposed one.
+  before: Height,
+  after: Height,
+  // The proposal of the cell that the second top comes from.
+  caster: ProposalId,
+}
 
 // What a ray brings from outside the map, which is too low to shade anything.
-const no_shadow = -max_height
+const open_sky = Ray { before: -max_height, after: -max_height, caster: no_proposal }
 
-// A cell's *top* is the height above which there's sunlight. That's its own surface if it's lit,
-// and otherwise the upper edge of the shadow that covers it. The tops of one row are all that later
-// rows need to know about the earlier ones.
+// Moves the ray onto column `x` of a row. Only the highest shadow goes on, since it covers the
+// others from here on. That's why an overlap counts once.
+inline fn Ray.onto(self, row: Row, x: Size, fall: Fall) -> Ray {
+  (proposed, proposal) = (row.proposed[x], row.proposals[x])
+  Ray {
+    before: max(@before - fall, row.existing[x]),
+    after: max(@after - fall, proposed),
+    caster: if @after - fall > proposed { @caster } else { proposal },
+  }
+}
+
+// The rays over the latest row, which are all that later rows need to know about the earlier ones.
 pub type Front {
   pub readonly sun: Sun,
   pub readonly width: Size,
-  // The latest row's tops in the existing city, and in the proposed one.
+  // Each of a Ray's fields has its own list, so that loops over them can be vectorized.
   before: List<Height>,
   after: List<Height>,
+  casters: List<ProposalId>,
   // A sideways sun's steps, from the sunward edge on. They're the same in every row.
   steps: List<Step>,
 }
   where before.size == width
     and after.size == width
+    and casters.size == width
     and steps.size == if sun.is_sideways() { width } else { 0 }
 
 pub fn Front.new(sun: Sun, width: Size) -> Front {
   Front {
     sun,
     width,
-    before: List.filled(width, no_shadow),
-    after: List.filled(width, no_shadow),
+    before: List.filled(width, open_sky.before),
+    after: List.filled(width, open_sky.after),
+    casters: List.filled(width, open_sky.caster),
     steps: List.filled_by(if sun.is_sideways() { width } else { 0 }, n => sun.step(n)),
   }
 }
@@ -36,15 +58,7 @@ pub fn Front.new(sun: Sun, width: Size) -> Front {
 pub fn Front.advance(edit self, row: Row, y: Size) {
   require row.has_width(@width)
 
-  is_rightward = @sun.columns > 0
-  if @sun.is_sideways() {
-    carry_sideways(edit @before, row.existing, @steps, is_rightward)
-    carry_sideways(edit @after, row.proposed, @steps, is_rightward)
-  } else {
-    step = @sun.step(y)
-    carry_forward(edit @before, row.existing, step, is_rightward)
-    carry_forward(edit @after, row.proposed, step, is_rightward)
-  }
+  if @sun.is_sideways() { @carry_sideways(row) } else { @carry_forward(row, @sun.step(y)) }
 }
 
 // Whether the sun reaches a cell of the latest row today. A ray that just grazes it counts.
@@ -52,6 +66,14 @@ pub fn Front.was_lit(self, row: Row, x: Size) -> Bool { @before[x] == row.existi
 
 // The same once the proposals are built.
 pub fn Front.is_lit(self, row: Row, x: Size) -> Bool { @after[x] == row.proposed[x] }
+
+// Returns the proposal that takes this sun from a cell of the latest row, if the cell loses it.
+pub fn Front.culprit(self, row: Row, x: Size) -> ProposalId? {
+  if not @was_lit(row, x) or @is_lit(row, x) { return none }
+
+  // A shadow that passes under today's surface only matters because the cell itself is lowered.
+  if @after[x] > row.existing[x] { @casters[x] } else { row.proposals[x] }
+}
 
 // Adds this sun's minutes to the totals of the latest row.
 pub simd fn Front.add_light(self, row: Row, edit light: Light) {
@@ -67,11 +89,43 @@ pub simd fn Front.add_light(self, row: Row, edit light: Light) {
 }
 
 // Every ray enters the row by the same step, so the cells are independent of each other.
-simd fn carry_forward(edit tops: [Height], heights: [Height], step: Step, is_rightward: Bool) {
-  require heights.size == tops.size
+simd fn Front.carry_forward(edit self, row: Row, step: Step) {
+  require row.has_width(@width)
 
-  if step.is_diagonal { shift(edit tops, is_rightward, no_shadow) }
-  for x in 0..tops.size { tops[x] = max(tops[x] - step.fall, heights[x]) }
+  if step.is_diagonal {
+    is_rightward = @sun.columns > 0
+    shift(edit @before, is_rightward, open_sky.before)
+    shift(edit @after, is_rightward, open_sky.after)
+    shift(edit @casters, is_rightward, open_sky.caster)
+  }
+
+  for x in 0..@width { @set_ray(x, @ray(x).onto(row, x, step.fall)) }
+}
+
+// Each ray comes from the neighboring column, in this row or the one before. It visits every column
+// on its way, so it can't slip past a thin wall.
+fn Front.carry_sideways(edit self, row: Row) {
+  require row.has_width(@width), @sun.is_sideways()
+
+  var beside = open_sky, diagonal = open_sky
+  for n in 0..@width {
+    x = if @sun.columns > 0 { n } else { @width - 1 - n }
+    step = @steps[n]
+    source = if step.is_diagonal { diagonal } else { beside }
+    diagonal = @ray(x)
+    beside = source.onto(row, x, step.fall)
+    @set_ray(x, beside)
+  }
+}
+
+inline fn Front.ray(self, x: Size) -> Ray {
+  Ray { before: @before[x], after: @after[x], caster: @casters[x] }
+}
+
+inline fn Front.set_ray(edit self, x: Size, ray: Ray) {
+  @before[x] = ray.before
+  @after[x] = ray.after
+  @casters[x] = ray.caster
 }
 
 // Moves each item over by one, and puts `filler` in the gap.
@@ -84,20 +138,5 @@ fn shift<T: Plain>(edit items: [T], is_rightward: Bool, filler: T) {
   } else {
     for x in 1..items.size { items[x - 1] = items[x] }
     items[items.size - 1] = filler
-  }
-}
-
-// Each ray comes from the neighboring column, in this row or the one before. It visits every column
-// on its way, so it can't slip past a thin wall.
-fn carry_sideways(edit tops: [Height], heights: [Height], steps: [Step], is_rightward: Bool) {
-  require heights.size == tops.size, steps.size == tops.size
-
-  var beside: Height = no_shadow, diagonal: Height = no_shadow
-  for n, step in steps {
-    x = if is_rightward { n } else { tops.size - 1 - n }
-    source = if step.is_diagonal { diagonal } else { beside }
-    diagonal = tops[x]
-    beside = max(source - step.fall, heights[x])
-    tops[x] = beside
   }
 }

@@ -6,7 +6,7 @@ fn shade(sun: Sun, picture: [Str]) -> List<Text> {
   var front = Front(sun, picture[0].size), shaded = List<Text>()
   for y, line in picture {
     heights: List<Height> = line.bytes.map(cell => Height(1000 * Int(cell.to_digit(10) else 0)))
-    row = Row { existing: heights, proposed: heights }
+    row = Row { existing: heights, proposed: heights, proposals: List.filled(line.size, 0) }
     front.advance(row, y)
 
     var drawn = ""
@@ -53,4 +53,51 @@ test "a sideways shadow has no gaps" {
 test "a sideways ray doesn't slip past a thin wall" {
   picture = [".9...", ".9...", ".9..."]
   expect shade(light(40, 1, 40_000), picture) == [".9###", ".9###", ".9###"]
+}
+
+// Takes the cells along one ray, each as its two heights in meters and its proposal, and returns
+// who takes the sun from each. The ray descends a meter a cell, and is tried down a column and
+// along a row.
+fn culprits(cells: [(Int, Int, ProposalId)]) -> List<ProposalId?> {
+  line = Row {
+    existing: cells.map(cell => Height(1000 * cell.0)),
+    proposed: cells.map(cell => Height(1000 * cell.1)),
+    proposals: cells.map(cell => cell.2),
+  }
+
+  var along = Front(light(1, 0, 1000), cells.size), down = Front(light(0, 1, 1000), 1)
+  along.advance(line, 0)
+  for i in 0..cells.size {
+    row = Row {
+      existing: [line.existing[i]],
+      proposed: [line.proposed[i]],
+      proposals: [line.proposals[i]],
+    }
+
+    down.advance(row, i)
+    expect down.culprit(row, 0) == along.culprit(line, i)
+  }
+
+  List.filled_by(cells.size, x => along.culprit(line, x))
+}
+
+const ground: (Int, Int, ProposalId) = (0, 0, 0)
+
+test "where shadows overlap, the highest is to blame" {
+  expect culprits([(0, 9, 1), (0, 7, 2), ground]) == [none, 1, 1]
+  expect culprits([(0, 7, 1), (0, 9, 2), ground]) == [none, none, 2]
+}
+
+test "in a tie, the nearer proposal is to blame" {
+  expect culprits([(0, 9, 1), (0, 8, 2), ground]) == [none, none, 2]
+}
+
+test "a proposal that hides in an existing shadow takes nothing" {
+  expect culprits([(4, 4, 0), (0, 3, 1), ground, ground, ground]).all(culprit => culprit is none)
+}
+
+test "a roof that's lowered into a shadow is its own proposal's loss" {
+  expect culprits([(5, 5, 0), (6, 0, 2)]) == [none, 2]
+  expect culprits([(7, 5, 1), (6, 0, 2)]) == [none, 2]
+  expect culprits([(5, 8, 1), (6, 0, 2)]) == [none, 1]
 }

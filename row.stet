@@ -2,16 +2,34 @@
 
 import ./sun { Height }
 
+// The caller's own number for a proposal.
+pub type ProposalId = u32
+
+pub const no_proposal: ProposalId = 0
+
 // One row of the map. Each list has an item for every column.
 pub data Row {
   // The height of each cell's ground or roof today, in millimeters.
   existing: List<Height>,
   // The same once all the proposals are built.
   proposed: List<Height>,
+  // The proposal that each cell belongs to, or 0. A cell whose height changes has to have one.
+  proposals: List<ProposalId>,
 }
 
 pub fn Row.has_width(self, width: Size) -> Bool {
-  @existing.size == width and @proposed.size == width
+  @existing.size == width and @proposed.size == width and @proposals.size == width
+}
+
+// Returns the first column whose height changes without a proposal to answer for it.
+pub fn Row.find_unowned_change(self) -> Size? {
+  require @has_width(@existing.size)
+
+  for x, proposal in @proposals {
+    if proposal == no_proposal and @proposed[x] != @existing[x] { return x }
+  }
+
+  none
 }
 
 // The minutes of sunlight on each cell of a row.

@@ -17,12 +17,13 @@ SetupError is Shown {
 }
 
 // Why a row was refused.
-pub type RowError = wrong_width(expected: Size)
+pub type RowError = wrong_width(expected: Size) | change_without_proposal(column: Size)
 
 RowError is Shown {
   fn text(self) -> Text {
     match self {
       :wrong_width(expected) => "each of a row's lists needs {expected} items"
+      :change_without_proposal(column) => "column {column} changes height, but has no proposal"
     }
   }
 }
@@ -41,6 +42,7 @@ export fn Mapper.new(width: Size, suns: [Sun]) -> Mapper fails SetupError {
 // Takes the next row, and returns its sunlight. A row that's refused changes nothing.
 export fn Mapper.push(edit self, row: Row) -> Light fails RowError {
   if not row.has_width(@width) { fail :wrong_width(expected: @width) }
+  if row.find_unowned_change() is some(column) { fail :change_without_proposal(column: column) }
 
   var light = Light.dark(@width)
   for edit front in @fronts {

@@ -9,6 +9,7 @@ fn row_of(existing: [Int], proposed: [Int]) -> Row {
   Row {
     existing: existing.map(h => Height(1000 * h)),
     proposed: proposed.map(h => Height(1000 * h)),
+    proposals: List.filled_by(existing.size, x => u32(x + 1)),
   }
 }
 
@@ -23,11 +24,12 @@ fn random_city(edit rng: random.Rng) -> List<Row> {
   width = 1 + rng.below(11)
   var rows = List<Row>()
   for _ in 0..1 + rng.below(9) {
-    var row = Row { existing: [], proposed: [] }
+    var row = Row { existing: [], proposed: [], proposals: [] }
     for _ in 0..width {
       height = if rng.below(4) == 0 { rng.below(9) - 2 } else { 0 }
       row.existing.push(Height(height))
       row.proposed.push(Height(if rng.below(4) == 0 { rng.below(12) - 2 } else { height }))
+      row.proposals.push(u32(1 + rng.below(3)))
     }
 
     rows.push(row)
@@ -76,6 +78,13 @@ test "a row of the wrong width is refused, and the sweep can go on" {
   expect mapper.push(row_of([0], [0])).after == [0]
 }
 
+test "a changed height has to belong to a proposal" {
+  var mapper = Mapper(3, [noon])
+  row = Row { ..row_of([2, 2, 2], [2, 3, each(1, 3)]), proposals: [0, 7, 0] }
+  expect mapper.push(row) fails :change_without_proposal(column: 2)
+  expect mapper.push(row_of([0, 0, 0], [0, 0, 0])).after == [60, 60, 60]
+}
+
 test "a sweep covers at most a year" {
   year = Sun { ..noon, minutes: max_minutes }
   expect sweep([row_of([0], [0])], [year])[0].after == [max_minutes]
@@ -95,7 +104,12 @@ test "the light is what the model sees from each cell" (seed: u64) {
 }
 
 test "the model agrees for any sun and any heights" (sun: Sun, heights: [[Height; 4]; 4]) {
-  rows = heights.map(line => Row { existing: copy line[..], proposed: line.reversed() })
+  rows = heights.map(line => Row {
+    existing: copy line[..],
+    proposed: line.reversed(),
+    proposals: [1, 2, 3, 4],
+  })
+
   for y, light in sweep(rows, [sun]) { expect light == model.light_on(rows, [sun], y) }
 }
 
