@@ -6,7 +6,13 @@ fn shade(sun: Sun, picture: [Str]) -> List<Text> {
   var front = Front(sun, picture[0].size), shaded = List<Text>()
   for y, line in picture {
     heights: List<Height> = line.bytes.map(cell => Height(1000 * Int(cell.to_digit(10) else 0)))
-    row = Row { existing: heights, proposed: heights, proposals: List.filled(line.size, 0) }
+    row = Row {
+      existing: heights,
+      proposed: heights,
+      proposals: List.filled(line.size, 0),
+      parks: List.filled(line.size, 0),
+    }
+
     front.advance(row, y)
 
     var drawn = ""
@@ -63,6 +69,7 @@ fn culprits(cells: [(Int, Int, ProposalId)]) -> List<ProposalId?> {
     existing: cells.map(cell => Height(1000 * cell.0)),
     proposed: cells.map(cell => Height(1000 * cell.1)),
     proposals: cells.map(cell => cell.2),
+    parks: List.filled(cells.size, 0),
   }
 
   var along = Front(light(1, 0, 1000), cells.size), down = Front(light(0, 1, 1000), 1)
@@ -72,6 +79,7 @@ fn culprits(cells: [(Int, Int, ProposalId)]) -> List<ProposalId?> {
       existing: [line.existing[i]],
       proposed: [line.proposed[i]],
       proposals: [line.proposals[i]],
+      parks: [0],
     }
 
     down.advance(row, i)

@@ -1,6 +1,7 @@
 // A slow, plain model. It holds the whole map, and looks from each cell toward each sun.
 
-import ./row { Light, Row }
+import ./account { Report, Share }
+import ./row { Light, ParkId, ProposalId, Row }
 import ./sun { Sun }
 
 // A cell on the line toward the sun, and how far the ray descends from there.
@@ -56,3 +57,57 @@ pub fn light_on(rows: [Row], suns: [Sun], y: Int) -> Light {
 }
 
 fn minutes(suns: [Sun]) -> u32 { u32(suns.sum(sun => Int(sun.minutes))) }
+
+// Of the cells that would block the sun from today's surface, finds the one whose shadow is
+// highest, and then nearest. If there's none, the cell only loses the sun because it's lowered.
+fn culprit(rows: [Row], sun: Sun, x: Int, y: Int) -> ProposalId {
+  var highest = Int(rows[y].existing[x]), proposal = rows[y].proposals[x]
+  for cell in line_of_sight(sun, rows[y].existing.size, x, y) {
+    shadow = rows[cell.y].proposed[cell.x] - cell.descent
+    if shadow > highest {
+      (highest, proposal) = (shadow, rows[cell.y].proposals[cell.x])
+    }
+  }
+
+  proposal
+}
+
+pub fn report_on(rows: [Row], suns: [Sun], park: ParkId) -> Report {
+  var report = Report {
+    park,
+    cells: 0,
+    changed_cells: 0,
+    before: 0,
+    after: 0,
+    lost: 0,
+    gained: 0,
+    shares: [],
+  }
+
+  var charges = List<Share>()
+  for y, row in rows {
+    for x in 0..row.parks.size {
+      if row.parks[x] != park { continue }
+
+      report.cells += 1
+      if row.existing[x] != row.proposed[x] { report.changed_cells += 1 }
+      for sun in suns {
+        (before, after) = (was_lit(rows, sun, x, y), is_lit(rows, sun, x, y))
+        if before { report.before += sun.minutes }
+        if after { report.after += sun.minutes }
+        if after and not before { report.gained += sun.minutes }
+        if before and not after {
+          report.lost += sun.minutes
+          charges.push(Share { proposal: culprit(rows, sun, x, y), lost: sun.minutes })
+        }
+      }
+    }
+  }
+
+  for proposal in Set.of(charges.map(charge => charge.proposal)).keys().sorted() {
+    lost = charges.filter(charge => charge.proposal == proposal).sum(charge => charge.lost)
+    if lost > 0 { report.shares.push(Share { proposal, lost }) }
+  }
+
+  report
+}

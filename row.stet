@@ -7,6 +7,11 @@ pub type ProposalId = u32
 
 pub const no_proposal: ProposalId = 0
 
+// The caller's own number for a park.
+pub type ParkId = u32
+
+pub const no_park: ParkId = 0
+
 // One row of the map. Each list has an item for every column.
 pub data Row {
   // The height of each cell's ground or roof today, in millimeters.
@@ -15,10 +20,15 @@ pub data Row {
   proposed: List<Height>,
   // The proposal that each cell belongs to, or 0. A cell whose height changes has to have one.
   proposals: List<ProposalId>,
+  // The park that each cell belongs to, or 0.
+  parks: List<ParkId>,
 }
 
 pub fn Row.has_width(self, width: Size) -> Bool {
-  @existing.size == width and @proposed.size == width and @proposals.size == width
+  @existing.size == width
+    and @proposed.size == width
+    and @proposals.size == width
+    and @parks.size == width
 }
 
 // Returns the first column whose height changes without a proposal to answer for it.

@@ -1,48 +1,79 @@
 // Turns the rows of a city's height map into minutes of sunlight. Make a `Mapper`, and push the
 // rows to it in order, starting from the sunward side.
 
+import ./account { Report }
 import ./front { Front }
-import ./row { Light, Row }
+import ./ledger { Ledger, Park }
+import ./row { Light, ParkId, Row }
 import ./sun { Sun, max_minutes }
 
 // Why a Mapper couldn't be made.
-pub type SetupError = more_than_a_year
+pub type SetupError = more_than_a_year | duplicate_park(park: ParkId)
 
 SetupError is Shown {
   fn text(self) -> Text {
     match self {
       :more_than_a_year => "the suns' minutes add up to more than a year"
+      :duplicate_park(park) => "park {park} is listed twice"
     }
   }
 }
 
 // Why a row was refused.
-pub type RowError = wrong_width(expected: Size) | change_without_proposal(column: Size)
+pub type RowError =
+  | wrong_width(expected: Size)
+  | change_without_proposal(column: Size)
+  | stray_park(column: Size, park: ParkId)
 
 RowError is Shown {
   fn text(self) -> Text {
     match self {
       :wrong_width(expected) => "each of a row's lists needs {expected} items"
       :change_without_proposal(column) => "column {column} changes height, but has no proposal"
+      :stray_park(column, park) =>
+        "column {column} has park {park}, which wasn't listed or is past its last row"
     }
   }
 }
 
+// The rows ended before the last row of these parks, so they were never reported.
+pub data Unfinished { parks: List<ParkId> }
+
+Unfinished is Shown {
+  fn text(self) -> Text { "the rows ended before the last row of parks {@parks}" }
+}
+
+// What a row gives back.
+pub data Output {
+  light: Light,
+  // The parks whose last row this is, in the order that they were listed.
+  passed: List<Report>,
+}
+
 // One sweep over a map. Its memory depends on the map's width, and not on the number of rows.
-pub type Mapper { width: Size, fronts: List<Front>, rows_done: Size = 0 }
+pub type Mapper { width: Size, fronts: List<Front>, ledger: Ledger, rows_done: Size = 0 }
   claim every front in @fronts { front.width == @width }
 
 // Begins a sweep over a map that's `width` cells wide. Nothing outside the map casts a shadow.
-export fn Mapper.new(width: Size, suns: [Sun]) -> Mapper fails SetupError {
+export fn Mapper.new(width: Size, suns: [Sun], parks: [Park]) -> Mapper fails SetupError {
   if suns.sum(sun => Int(sun.minutes)) > max_minutes { fail :more_than_a_year }
 
-  Mapper { width, fronts: suns.map(sun => Front(sun, width)) }
+  var ledger = Ledger()
+  for park in parks {
+    if not ledger.open(park) { fail :duplicate_park(park: park.id) }
+  }
+
+  Mapper { width, fronts: suns.map(sun => Front(sun, width)), ledger }
 }
 
-// Takes the next row, and returns its sunlight. A row that's refused changes nothing.
-export fn Mapper.push(edit self, row: Row) -> Light fails RowError {
+// Takes the next row, and returns its sunlight and the parks that it completes. A row that's
+// refused changes nothing.
+export fn Mapper.push(edit self, row: Row) -> Output fails RowError {
   if not row.has_width(@width) { fail :wrong_width(expected: @width) }
   if row.find_unowned_change() is some(column) { fail :change_without_proposal(column: column) }
+  if @ledger.find_stray_cell(row.parks) is some(column) {
+    fail :stray_park(column: column, park: row.parks[column])
+  }
 
   var light = Light.dark(@width)
   for edit front in @fronts {
@@ -50,6 +81,14 @@ export fn Mapper.push(edit self, row: Row) -> Light fails RowError {
     front.add_light(row, edit light)
   }
 
+  @ledger.add_row(row, light, @fronts)
+  passed = @ledger.close_row(@rows_done)
   @rows_done += 1
-  light
+  Output { light, passed }
+}
+
+// Ends the sweep, and fails if any park hasn't been reported.
+export fn Mapper.finish(take self) fails Unfinished {
+  parks = @ledger.open_parks()
+  if not parks.is_empty() { fail Unfinished { parks } }
 }

@@ -1,6 +1,7 @@
 import random
+import ./account { Share }
 import ./model
-import ./sun { Height, max_height }
+import ./sun { Height }
 
 const noon = Sun { columns: 0, rows: 1, drop: 1000, minutes: 60 }
 
@@ -10,13 +11,34 @@ fn row_of(existing: [Int], proposed: [Int]) -> Row {
     existing: existing.map(h => Height(1000 * h)),
     proposed: proposed.map(h => Height(1000 * h)),
     proposals: List.filled_by(existing.size, x => u32(x + 1)),
+    parks: List.filled(existing.size, 0),
   }
 }
 
+fn parks_in(rows: [Row]) -> List<Park> {
+  var last_rows = Map<ParkId, Size>()
+  for y, row in rows {
+    for id in row.parks {
+      if id != 0 { last_rows[id] = y }
+    }
+  }
+
+  last_rows.map((id, last_row) => Park { id, last_row })
+}
+
+fn outputs(rows: [Row], suns: [Sun]) -> List<Output> {
+  var mapper = Mapper(rows[0].existing.size, suns, parks_in(rows)), all = List<Output>()
+  for row in rows { all.push(mapper.push(row)) }
+  mapper.finish()
+  all
+}
+
 fn sweep(rows: [Row], suns: [Sun]) -> List<Light> {
-  var mapper = Mapper(rows[0].existing.size, suns), lights = List<Light>()
-  for row in rows { lights.push(mapper.push(row)) }
-  lights
+  outputs(rows, suns).map(output => output.light)
+}
+
+fn reports(rows: [Row], suns: [Sun]) -> List<Report> {
+  outputs(rows, suns).flat_map(output => output.passed)
 }
 
 // The numbers are small, so that shadows often overlap, tie and graze.
@@ -24,12 +46,13 @@ fn random_city(edit rng: random.Rng) -> List<Row> {
   width = 1 + rng.below(11)
   var rows = List<Row>()
   for _ in 0..1 + rng.below(9) {
-    var row = Row { existing: [], proposed: [], proposals: [] }
+    var row = Row { existing: [], proposed: [], proposals: [], parks: [] }
     for _ in 0..width {
       height = if rng.below(4) == 0 { rng.below(9) - 2 } else { 0 }
       row.existing.push(Height(height))
       row.proposed.push(Height(if rng.below(4) == 0 { rng.below(12) - 2 } else { height }))
       row.proposals.push(u32(1 + rng.below(3)))
+      row.parks.push(u32(rng.below(4)))
     }
 
     rows.push(row)
@@ -71,24 +94,24 @@ test "minutes that a demolition gives back don't hide a loss" {
 }
 
 test "a row of the wrong width is refused, and the sweep can go on" {
-  var mapper = Mapper(1, [noon])
+  var mapper = Mapper(1, [noon], [])
   _ = mapper.push(row_of([2], [2]))
   expect mapper.push(row_of([0, 0], [0])) fails :wrong_width(expected: 1)
   expect mapper.push(row_of([0], [])) fails :wrong_width(expected: 1)
-  expect mapper.push(row_of([0], [0])).after == [0]
+  expect mapper.push(row_of([0], [0])).light.after == [0]
 }
 
 test "a changed height has to belong to a proposal" {
-  var mapper = Mapper(3, [noon])
+  var mapper = Mapper(3, [noon], [])
   row = Row { ..row_of([2, 2, 2], [2, 3, each(1, 3)]), proposals: [0, 7, 0] }
   expect mapper.push(row) fails :change_without_proposal(column: 2)
-  expect mapper.push(row_of([0, 0, 0], [0, 0, 0])).after == [60, 60, 60]
+  expect mapper.push(row_of([0, 0, 0], [0, 0, 0])).light.after == [60, 60, 60]
 }
 
 test "a sweep covers at most a year" {
   year = Sun { ..noon, minutes: max_minutes }
   expect sweep([row_of([0], [0])], [year])[0].after == [max_minutes]
-  expect Mapper(1, [year, Sun { ..noon, minutes: 1 }]) fails :more_than_a_year
+  expect Mapper(1, [year, Sun { ..noon, minutes: 1 }], []) fails :more_than_a_year
 }
 
 test "there may be no suns, or no columns" {
@@ -108,6 +131,7 @@ test "the model agrees for any sun and any heights" (sun: Sun, heights: [[Height
     existing: copy line[..],
     proposed: line.reversed(),
     proposals: [1, 2, 3, 4],
+    parks: [0, 0, 0, 0],
   })
 
   for y, light in sweep(rows, [sun]) { expect light == model.light_on(rows, [sun], y) }
@@ -124,6 +148,96 @@ test "raising a building never adds sunlight to an unchanged cell" (seed: u64) {
   for y, row in rows {
     for x in 0..row.existing.size {
       if (x, y) != (raised_x, raised_y) { expect high[y].after[x] <= low[y].after[x] }
+    }
+  }
+}
+
+test "overlapping shadows are counted once" {
+  // Alone, proposal 7 would shade all three cells of the park, and so would 8.
+  rows = [
+    Row { ..row_of([0, 0], [9, 0]), proposals: [7, 0] },
+    Row { ..row_of([0, 0], [9, 0]), proposals: [8, 0] },
+    Row { ..row_of([0, 0], [0, 0]), parks: [5, 5] },
+    Row { ..row_of([0, 0], [0, 0]), parks: [5, 0] },
+    Row { ..row_of([0, 0], [0, 0]), parks: [5, 0] },
+  ]
+
+  expect reports(rows, [noon]) == [
+    Report {
+      park: 5,
+      cells: 4,
+      changed_cells: 0,
+      before: 240,
+      after: 60,
+      lost: 180,
+      gained: 0,
+      shares: [Share { proposal: 8, lost: 180 }],
+    },
+  ]
+}
+
+test "a park in pieces is reported once, with its last row" {
+  var mapper = Mapper(1, [noon], [Park { id: 4, last_row: 2 }, Park { id: 3, last_row: 2 }])
+  expect mapper.push(Row { ..row_of([0], [0]), parks: [4] }).passed == []
+  expect mapper.push(row_of([0], [0])).passed == []
+  passed = mapper.push(Row { ..row_of([0], [0]), parks: [4] }).passed
+  expect passed.map(report => (report.park, report.cells)) == [(4, 2), (3, 0)]
+  expect mapper.push(row_of([0], [0])).passed == []
+  mapper.finish()
+}
+
+test "a cell of a park that's unknown or passed is refused" {
+  var mapper = Mapper(2, [noon], [Park { id: 1, last_row: 0 }, Park { id: 2, last_row: 1 }])
+  _ = mapper.push(row_of([0, 0], [0, 0]))
+  stray: ParkId = each(1, 9)
+  expect mapper.push(Row { ..row_of([0, 0], [0, 0]), parks: [2, stray] }) fails :stray_park(
+    column: 1,
+    park: stray,
+  )
+  expect mapper.push(Row { ..row_of([0, 0], [0, 0]), parks: [2, 0] }).passed[0].cells == 1
+}
+
+test "a park can't be listed twice" {
+  parks = [Park { id: 1, last_row: 0 }, Park { id: 1, last_row: 5 }]
+  expect Mapper(1, [noon], parks) fails :duplicate_park(park: 1)
+}
+
+test "a sweep that stops short names the parks that it never reported" {
+  var mapper = Mapper(1, [noon], [Park { id: 1, last_row: 0 }, Park { id: 2, last_row: 1 }])
+  _ = mapper.push(row_of([0], [0]))
+  expect mapper.finish() fails Unfinished { parks: [2] }
+}
+
+test "each park's report is the model's, and its shares add up" (seed: u64) {
+  var rng = random.new(seed)
+  (rows, suns) = (random_city(edit rng), random_suns(edit rng))
+  for y, output in outputs(rows, suns) {
+    ending = parks_in(rows).filter(park => park.last_row == y)
+    expect output.passed == ending.map(park => model.report_on(rows, suns, park.id))
+    for report in output.passed { expect report.shares.sum(share => share.lost) == report.lost }
+  }
+}
+
+test "no proposal is charged for more than it would take alone" (seed: u64) {
+  var rng = random.new(seed)
+  var rows = random_city(edit rng)
+  suns = random_suns(edit rng)
+
+  // With demolitions, one proposal can expose a cell to another's shadow, so these only build.
+  for edit row in rows {
+    for x in 0..row.existing.size { row.proposed[x] = max(row.proposed[x], row.existing[x]) }
+  }
+
+  for i, report in reports(rows, suns) {
+    for share in report.shares {
+      alone = rows.map(row => Row {
+        ..row,
+        proposed: List.filled_by(row.existing.size, x => {
+          if row.proposals[x] == share.proposal { row.proposed[x] } else { row.existing[x] }
+        }),
+      })
+
+      expect share.lost <= reports(alone, suns)[i].lost
     }
   }
 }
