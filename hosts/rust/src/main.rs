@@ -1,0 +1,136 @@
+//! Streams a city's rasters through the library for one day, and prints what each park loses as CSV.
+mod raster;
+mod solar;
+
+use raster::Raster;
+use solar::Edge;
+use std::collections::BTreeMap;
+use std::io::{self, Write};
+use std::{error::Error, fmt::Display, ops::RangeInclusive, path::Path, process::ExitCode, str::FromStr};
+use stet_shadows::{Mapper, Park, Report, Row};
+
+type Result<T> = std::result::Result<T, Box<dyn Error>>;
+
+/// A park's figures, added up over the sweeps.
+#[derive(Default)]
+struct Totals {
+    cells: i64,
+    changed_cells: i64,
+    before: i64,
+    after: i64,
+    lost: i64,
+    gained: i64,
+    shares: BTreeMap<u32, i64>,
+}
+
+impl Totals {
+    fn add(&mut self, report: &Report) {
+        // Every sweep sees the same cells, under different suns.
+        (self.cells, self.changed_cells) = (report.cells, report.changed_cells);
+        self.before += report.before;
+        self.after += report.after;
+        self.lost += report.lost;
+        self.gained += report.gained;
+        for share in &report.shares {
+            *self.shares.entry(share.proposal).or_default() += share.lost;
+        }
+    }
+}
+
+fn main() -> ExitCode {
+    match run(&std::env::args().skip(1).collect::<Vec<_>>()) {
+        Ok(()) => ExitCode::SUCCESS,
+        Err(error) => {
+            eprintln!("{error}");
+            ExitCode::FAILURE
+        }
+    }
+}
+
+fn run(args: &[String]) -> Result<()> {
+    let [folder, width, cell_mm, latitude, day] = args else {
+        return Err("usage: shadow_job FOLDER WIDTH CELL_MM LATITUDE DAY_OF_YEAR".into());
+    };
+
+    let width = number("WIDTH", width, 1..=u32::MAX)?;
+    let cell_mm = number("CELL_MM", cell_mm, 1..=1_000_000)?;
+    let latitude = number("LATITUDE", latitude, -90.0..=90.0)?;
+    let day = number("DAY_OF_YEAR", day, 1..=366)?;
+
+    let open = |name| Raster::open(&Path::new(folder).join(name), width);
+    let (mut existing, mut proposed) = (open("existing.i32")?, open("proposed.i32")?);
+    let (mut proposals, mut parks) = (open("proposals.u32")?, open("parks.u32")?);
+    let rows = existing.rows;
+    if [proposed.rows, proposals.rows, parks.rows] != [rows; 3] {
+        return Err("the four rasters aren't the same size".into());
+    }
+
+    let create = |name| Raster::create(&Path::new(folder).join(name), width, rows);
+    let (mut before, mut after, mut lost) =
+        (create("before.u32")?, create("after.u32")?, create("lost.u32")?);
+    let mut totals = BTreeMap::<u32, Totals>::new();
+
+    // A summer sun shines from both sides in one day. Each side gets a sweep, and their minutes add up.
+    for edge in [Edge::South, Edge::North] {
+        // The south sweep always runs, so that a polar night's parks are still checked and listed.
+        let suns = solar::suns(latitude, day, cell_mm, edge);
+        if suns.is_empty() && edge == Edge::North {
+            continue;
+        }
+
+        let order = (0..rows).map(|n| if edge == Edge::North { n } else { rows - 1 - n });
+        let mut mapper = Mapper::new(width as usize, &suns, &list_parks(&mut parks, order.clone())?)?;
+        for y in order {
+            let row = Row {
+                existing: existing.read(y, i32::from_le_bytes)?,
+                proposed: proposed.read(y, i32::from_le_bytes)?,
+                proposals: proposals.read(y, u32::from_le_bytes)?,
+                parks: parks.read(y, u32::from_le_bytes)?,
+            };
+
+            let output = mapper.push(&row).map_err(|error| format!("row {y}: {error}"))?;
+            before.add(y, &output.light.before)?;
+            after.add(y, &output.light.after)?;
+            lost.add(y, &output.light.lost)?;
+            for report in &output.passed {
+                totals.entry(report.park).or_default().add(report);
+            }
+        }
+
+        mapper.finish()?;
+    }
+
+    Ok(print(&totals)?)
+}
+
+fn number<T: FromStr + PartialOrd + Display>(name: &str, text: &str, range: RangeInclusive<T>) -> Result<T> {
+    let value = text.parse().ok().filter(|value| range.contains(value));
+    value.ok_or_else(|| format!("{name} has to be from {} to {}", range.start(), range.end()).into())
+}
+
+/// Finds each park's last row, in the order of a sweep.
+fn list_parks(parks: &mut Raster, order: impl Iterator<Item = u64>) -> io::Result<Vec<Park>> {
+    let mut last_rows = BTreeMap::new();
+    for (n, y) in order.enumerate() {
+        let mut ids = parks.read(y, u32::from_le_bytes)?;
+        ids.dedup();
+        last_rows.extend(ids.into_iter().filter(|&id| id != 0).map(|id| (id, n)));
+    }
+
+    Ok(last_rows.into_iter().map(|(id, last_row)| Park { id, last_row }).collect())
+}
+
+fn print(totals: &BTreeMap<u32, Totals>) -> io::Result<()> {
+    let mut out = io::stdout().lock();
+    writeln!(out, "park,cells,changed_cells,before,after,lost,gained,shares")?;
+    for (park, Totals { cells, changed_cells, before, after, lost, gained, shares }) in totals {
+        let shares: Vec<_> = shares.iter().map(|(proposal, lost)| format!("{proposal}={lost}")).collect();
+        writeln!(
+            out,
+            "{park},{cells},{changed_cells},{before},{after},{lost},{gained},{}",
+            shares.join(" ")
+        )?;
+    }
+
+    Ok(())
+}

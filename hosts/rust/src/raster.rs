@@ -1,0 +1,50 @@
+//! A file of little-endian 32-bit numbers, read or written a row at a time.
+use std::fs::{File, OpenOptions};
+use std::io::{self, Read, Seek, SeekFrom, Write};
+use std::path::Path;
+
+pub struct Raster {
+    file: File,
+    row_bytes: u64,
+    pub rows: u64,
+}
+
+impl Raster {
+    pub fn open(path: &Path, width: u32) -> io::Result<Raster> {
+        let file = File::open(path).map_err(|error| named(path, error))?;
+        let (size, row_bytes) = (file.metadata()?.len(), 4 * u64::from(width));
+        if size == 0 || size % row_bytes != 0 {
+            return Err(named(path, io::Error::other(format!("doesn't hold whole rows of {width} cells"))));
+        }
+
+        Ok(Raster { file, row_bytes, rows: size / row_bytes })
+    }
+
+    /// Makes a raster of zeros, in place of any that's there.
+    pub fn create(path: &Path, width: u32, rows: u64) -> io::Result<Raster> {
+        let file = OpenOptions::new().read(true).write(true).create(true).truncate(true).open(path);
+        let (file, row_bytes) = (file.map_err(|error| named(path, error))?, 4 * u64::from(width));
+        file.set_len(rows * row_bytes)?;
+        Ok(Raster { file, row_bytes, rows })
+    }
+
+    pub fn read<T>(&mut self, y: u64, decode: impl Fn([u8; 4]) -> T) -> io::Result<Vec<T>> {
+        let mut bytes = vec![0; self.row_bytes as usize];
+        self.file.seek(SeekFrom::Start(y * self.row_bytes))?;
+        self.file.read_exact(&mut bytes)?;
+        Ok(bytes.chunks_exact(4).map(|cell| decode([cell[0], cell[1], cell[2], cell[3]])).collect())
+    }
+
+    /// Adds an amount to each cell of a row.
+    pub fn add(&mut self, y: u64, amounts: &[u32]) -> io::Result<()> {
+        let cells = self.read(y, u32::from_le_bytes)?;
+        let sums: Vec<_> =
+            cells.iter().zip(amounts).map(|(cell, more)| (cell + more).to_le_bytes()).collect();
+        self.file.seek(SeekFrom::Start(y * self.row_bytes))?;
+        self.file.write_all(sums.as_flattened())
+    }
+}
+
+fn named(path: &Path, error: io::Error) -> io::Error {
+    io::Error::new(error.kind(), format!("{}: {error}", path.display()))
+}
