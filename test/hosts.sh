@@ -12,3 +12,17 @@ test "$(cargo run --offline --quiet --release --example tower)" = "[60, 60]
 [60, 60]
 park 5 loses 120 of 360 cell-minutes
 proposal 7 takes 120"
+
+# A strip of a city that's 20 km wide. Its 100 towers or more have to account for all that's lost.
+city=$(mktemp -d)
+trap 'rm -r "$city"' EXIT
+cargo run --offline --quiet --release --example sample_city "$city" 20000 500
+cargo run --offline --quiet --release "$city" 20000 1000 51.5 172 > "$city/parks.csv"
+awk -F '[,= ]' '
+  NR > 1 {
+    shares = 0
+    for (i = 8; i < NF; i += 2) { towers += !seen[$i]++; shares += $(i + 1) }
+    if (shares != $6 || $5 != $4 - $6 || $7 != 0) { print "wrong: " $0; is_wrong = 1 }
+  }
+  END { exit is_wrong || towers < 100 }
+' "$city/parks.csv"
