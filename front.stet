@@ -79,12 +79,13 @@ pub fn Front.culprit(self, row: Row, x: Size) -> ProposalId? {
 pub simd fn Front.add_light(self, row: Row, edit light: Light) {
   require row.has_width(@width), light.has_width(@width)
 
+  // These sums can't wrap, as a sweep has at most a year of minutes. A guard would slow the loop.
   minutes = @sun.minutes
   for x in 0..@width {
     (was_lit, is_lit) = (@was_lit(row, x), @is_lit(row, x))
-    light.before[x] += if was_lit { minutes } else { 0 }
-    light.after[x] += if is_lit { minutes } else { 0 }
-    light.lost[x] += if was_lit and not is_lit { minutes } else { 0 }
+    light.before[x] +%= if was_lit { minutes } else { 0 }
+    light.after[x] +%= if is_lit { minutes } else { 0 }
+    light.lost[x] +%= if was_lit and not is_lit { minutes } else { 0 }
   }
 }
 

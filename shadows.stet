@@ -75,14 +75,14 @@ export fn Mapper.push(edit self, row: Row) -> Output fails RowError {
     fail :stray_park(column: column, park: row.parks[column])
   }
 
+  y = @rows_done
+  @fronts.parallel_each((_, edit front) => front.advance(row, y))
+
   var light = Light.dark(@width)
-  for edit front in @fronts {
-    front.advance(row, @rows_done)
-    front.add_light(row, edit light)
-  }
+  for front in @fronts { front.add_light(row, edit light) }
 
   @ledger.add_row(row, light, @fronts)
-  passed = @ledger.close_row(@rows_done)
+  passed = @ledger.close_row(y)
   @rows_done += 1
   Output { light, passed }
 }
