@@ -48,10 +48,14 @@ pub fn Sun.is_sideways(self) -> Bool { @columns.abs() > @rows }
 // Returns the step by which a ray enters row number `n`. If the sun is sideways, `n` instead counts
 // the columns from the sunward edge.
 pub fn Sun.step(self, n: Size) -> Step {
+  claim result.is_diagonal == @is_diagonal_at(n) and result.fall == @fall_at(n)
+
   length = max(@columns.abs(), @rows)
   if length == 0 { return Step { is_diagonal: false, fall: max_fall } }  // It's straight overhead.
 
   phase = n % length
+  proof portions_repeat(min(@columns.abs(), @rows), n, length)
+  proof portions_repeat(@drop, n, length)
   Step {
     is_diagonal: portion(min(@columns.abs(), @rows), phase, length) > 0,
     fall: i32(min(portion(@drop, phase, length), max_fall)),
@@ -61,7 +65,47 @@ pub fn Sun.step(self, n: Size) -> Step {
 // Spreads `amount` evenly over `length` steps, and returns the part for step number `phase`.
 fn portion(amount: Int, phase: Int, length: Int) -> Int {
   require 0 <= amount <= 1_000_000_000_000, 0 <= phase < length <= 1_000_000
-  claim result >= 0
+  claim result >= 0 and result == exact_portion(amount, phase, length)
 
   (amount * (phase + 1) + length / 2) / length - (amount * phase + length / 2) / length
+}
+
+// How far a straight line has gone after `n` steps, to the nearest whole number, if it goes
+// `amount` in every `length` steps.
+spec fn distance(amount: Int, n: Int, length: Int) -> Int {
+  require length > 0
+
+  (amount * n + length / 2).floor_div(length)
+}
+
+spec fn exact_portion(amount: Int, n: Int, length: Int) -> Int {
+  require length > 0
+  claim if amount >= 0 { result >= 0 }
+
+  distance(amount, n + 1, length) - distance(amount, n, length)
+}
+
+pub spec fn Sun.is_diagonal_at(self, n: Int) -> Bool {
+  length = max(@columns.abs(), @rows)
+  length > 0 and exact_portion(min(@columns.abs(), @rows), n, length) > 0
+}
+
+pub spec fn Sun.fall_at(self, n: Int) -> Int {
+  claim 0 <= result <= max_fall
+
+  length = max(@columns.abs(), @rows)
+  if length == 0 { max_fall } else { min(exact_portion(@drop, n, length), max_fall) }
+}
+
+proof fn portions_repeat(amount: Int, n: Int, length: Int) {
+  require amount >= 0, n >= 0, length > 0
+  claim exact_portion(amount, n % length, length) == exact_portion(amount, n, length)
+
+  laps_add_up(amount, n / length, n % length, length)
+  laps_add_up(amount, n / length, n % length + 1, length)
+}
+
+proof fn laps_add_up(amount: Int, laps: Int, n: Int, length: Int) {
+  require length > 0
+  claim distance(amount, laps * length + n, length) == laps * amount + distance(amount, n, length)
 }

@@ -1,0 +1,145 @@
+// What it means for a cell to be lit, for claims to use. It looks back from a cell toward the sun,
+// and knows nothing of fronts. Each function takes all the rows so far, and is about the last one.
+
+import ./row { ProposalId, Row }
+import ./sun { Sun, max_height }
+
+pub type City = existing | proposed
+
+pub spec fn is_on_map(rows: [Row], x: Int) -> Bool {
+  rows.size > 0 and 0 <= x < rows[rows.size - 1].existing.size
+}
+
+pub spec fn height(rows: [Row], city: City, x: Int) -> Int {
+  claim -max_height <= result <= max_height
+
+  row = rows.last() else return 0
+  match city {
+    :existing => row.existing.get(x) else 0
+    :proposed => row.proposed.get(x) else 0
+  }
+}
+
+pub spec fn proposal_at(rows: [Row], x: Int) -> Int {
+  row = rows.last() else return 0
+  row.proposals.get(x) else 0
+}
+
+// The number of the step by which a ray enters the cell.
+pub spec fn step_into(rows: [Row], sun: Sun, x: Int) -> Int {
+  row = rows.last() else return 0
+  if not sun.is_sideways() {
+    rows.size - 1
+  } else if sun.columns > 0 {
+    x
+  } else {
+    row.existing.size - 1 - x
+  }
+}
+
+// The next cell toward the sun is in column `sunward_column` of the last of `sunward_rows`.
+pub spec fn sunward_rows(rows: [Row], sun: Sun, x: Int) -> [Row] {
+  is_same_row = sun.is_sideways() and not sun.is_diagonal_at(step_into(rows, sun, x))
+  if is_same_row or rows.size == 0 { rows } else { rows[..rows.size - 1] }
+}
+
+pub spec fn sunward_column(rows: [Row], sun: Sun, x: Int) -> Int {
+  is_same_column = not sun.is_sideways() and not sun.is_diagonal_at(step_into(rows, sun, x))
+  if is_same_column { x } else if sun.columns > 0 { x - 1 } else { x + 1 }
+}
+
+// How much higher the ray is over that next cell.
+pub spec fn rise(rows: [Row], sun: Sun, x: Int) -> Int { sun.fall_at(step_into(rows, sun, x)) }
+
+// Whether anything stands between the sun and the point at height `level` over a cell.
+pub spec fn is_blocked(rows: [Row], city: City, sun: Sun, x: Int, level: Int) -> Bool {
+  decreases (rows.size, max(step_into(rows, sun, x) + 1, 0))
+
+  if not is_on_map(rows, x) { return false }
+  if height(rows, city, x) > level { return true }
+  is_blocked(
+    sunward_rows(rows, sun, x),
+    city,
+    sun,
+    sunward_column(rows, sun, x),
+    level + rise(rows, sun, x),
+  )
+}
+
+pub spec fn is_lit(rows: [Row], city: City, sun: Sun, x: Int) -> Bool {
+  not is_blocked(rows, city, sun, x, height(rows, city, x))
+}
+
+pub spec fn sunlight(rows: [Row], city: City, suns: [Sun], x: Int) -> Int {
+  suns.sum(sun => if is_lit(rows, city, sun, x) { Int(sun.minutes) } else { 0 })
+}
+
+// The minutes in which a cell is lit in the existing city, and shaded in the proposed one.
+pub spec fn loss(rows: [Row], suns: [Sun], x: Int) -> Int {
+  suns.sum(sun => {
+    if is_lit(rows, :existing, sun, x) and not is_lit(rows, :proposed, sun, x) {
+      Int(sun.minutes)
+    } else {
+      0
+    }
+  })
+}
+
+// Whether the second map has the first one's shape, and is nowhere lower.
+pub spec fn is_raised(low: [Row], low_city: City, high: [Row], high_city: City) -> Bool {
+  decreases low.size
+  claim if result { low.size == high.size }
+
+  if low.size == 0 or high.size == 0 { return low.size == high.size }
+  width = low[low.size - 1].existing.size
+  high[high.size - 1].existing.size == width
+    and (every x in 0..width { height(low, low_city, x) <= height(high, high_city, x) })
+    and is_raised(low[..low.size - 1], low_city, high[..high.size - 1], high_city)
+}
+
+// Raising buildings never adds sunlight to an unchanged cell. The two maps may be the existing and
+// the proposed city of one sweep, or come from different sweeps.
+pub proof fn raising_never_adds_sunlight(
+  low: [Row],
+  low_city: City,
+  high: [Row],
+  high_city: City,
+  suns: [Sun],
+  x: Int,
+) {
+  require is_raised(low, low_city, high, high_city),
+    height(low, low_city, x) == height(high, high_city, x)
+  claim sunlight(high, high_city, suns, x) <= sunlight(low, low_city, suns, x)
+
+  prove every sun in suns {
+    if is_lit(high, high_city, sun, x) { is_lit(low, low_city, sun, x) }
+  } by {
+    raising_never_unblocks(low, low_city, high, high_city, sun, x, height(low, low_city, x))
+  }
+}
+
+proof fn raising_never_unblocks(
+  low: [Row],
+  low_city: City,
+  high: [Row],
+  high_city: City,
+  sun: Sun,
+  x: Int,
+  level: Int,
+) {
+  require is_raised(low, low_city, high, high_city)
+  decreases (low.size, max(step_into(low, sun, x) + 1, 0))
+  claim if is_blocked(low, low_city, sun, x, level) { is_blocked(high, high_city, sun, x, level) }
+
+  if is_on_map(low, x) {
+    raising_never_unblocks(
+      sunward_rows(low, sun, x),
+      low_city,
+      sunward_rows(high, sun, x),
+      high_city,
+      sun,
+      sunward_column(low, sun, x),
+      level + rise(low, sun, x),
+    )
+  }
+}
