@@ -1,4 +1,4 @@
-import ./sun { Columns, Millimeters, Rows }
+import ./sun { Columns, Height, Millimeters, Rows }
 
 // Takes a picture in which a digit is a height in meters and a dot is the ground, and returns it
 // with a # on each shaded cell.
