@@ -37,6 +37,8 @@ pub fn Account.new() -> Account { Account {} }
 
 // Adds the cell in column `x` of the row that the fronts have just reached.
 pub fn Account.add_cell(edit self, row: Row, light: Light, fronts: [Front], x: Size) {
+  proved require every front in fronts { front.is_at(row) }
+
   @cells += 1
   if row.proposed[x] != row.existing[x] { @changed_cells += 1 }
   @before += light.before[x]

@@ -1,8 +1,11 @@
 // The shadows of one sun, carried from each row to the next.
 
+part proofs/front
+
 import ./ray { Ray, Rays, open_sky }
 import ./row { Light, ProposalId, Row }
-import ./sun { Step, Sun }
+import ./rules { City }
+import ./sun { Step, Sun, max_minutes }
 
 // The rays over the latest row, which are all that later rows need to know about the earlier ones.
 pub type Front {
@@ -11,9 +14,20 @@ pub type Front {
   rays: Rays,
   // A sideways sun's steps, from the sunward edge on. They're the same in every row.
   steps: List<Step>,
+  // All the rows so far, which only proofs see.
+  pub readonly rows: ProofOnly<List<Row>> = proof_only([]),
 } where rays.width() == width and steps.size == if sun.is_sideways() { width } else { 0 }
+  claim @rows.size == 0 or @rows[@rows.size - 1].has_width(@width)
+  claim every x in 0..@width { is_over(@rays.at(x), @rows, @sun, x) }
+  claim every n, step in @steps {
+    step.is_diagonal == @sun.is_diagonal_at(n) and step.fall == @sun.fall_at(n)
+  }
+
+pub spec fn Front.is_at(self, row: Row) -> Bool { @rows.size > 0 and @rows[@rows.size - 1] == row }
 
 pub fn Front.new(sun: Sun, width: Size) -> Front {
+  claim result.sun == sun and result.width == width and result.rows.size == 0
+
   steps = List.filled_by(if sun.is_sideways() { width } else { 0 }, n => sun.step(n))
   Front { sun, width, rays: Rays(width), steps }
 }
@@ -21,6 +35,8 @@ pub fn Front.new(sun: Sun, width: Size) -> Front {
 // Carries the shadows onto the next row, which is row number `y`.
 pub fn Front.advance(edit self, row: Row, y: Size) {
   require row.has_width(@width)
+  proved require y == @rows.size
+  claim @sun == old @sun and @width == old @width and @rows == old @rows + [row]
 
   if @sun.is_sideways() { @carry_sideways(row) } else { @carry_forward(row, @sun.step(y)) }
 }
@@ -28,20 +44,28 @@ pub fn Front.advance(edit self, row: Row, y: Size) {
 // Whether the sun reaches a cell of the latest row today. A ray that just grazes it counts.
 pub inline fn Front.was_lit(self, row: Row, x: Size) -> Bool {
   require row.has_width(@width), x < @width
+  proved require @is_at(row)
+  claim result == rules.is_lit(@rows, :existing, @sun, x)
 
+  proof shade_is_below_the_top(@rows, :existing, @sun, x, row.existing[x])
   @rays.at(x).before == row.existing[x]
 }
 
 // The same once the proposals are built.
 pub inline fn Front.is_lit(self, row: Row, x: Size) -> Bool {
   require row.has_width(@width), x < @width
+  proved require @is_at(row)
+  claim result == rules.is_lit(@rows, :proposed, @sun, x)
 
+  proof shade_is_below_the_top(@rows, :proposed, @sun, x, row.proposed[x])
   @rays.at(x).after == row.proposed[x]
 }
 
 // Returns the proposal that takes this sun from a cell of the latest row, if the cell loses it.
 pub fn Front.culprit(self, row: Row, x: Size) -> ProposalId? {
   require row.has_width(@width), x < @width
+  proved require @is_at(row)
+  claim (result is not none) == rules.is_lost(@rows, @sun, x)
 
   if not @was_lit(row, x) or @is_lit(row, x) { return none }
 
@@ -50,9 +74,52 @@ pub fn Front.culprit(self, row: Row, x: Size) -> ProposalId? {
   if ray.after > row.existing[x] { ray.caster } else { row.proposals[x] }
 }
 
+// Whether there's a front for each sun, and all have been carried over these rows.
+pub spec fn all_follow(fronts: [Front], suns: [Sun], rows: [Row], width: Int) -> Bool {
+  fronts.size == suns.size and every i, front in fronts {
+    front.sun == suns[i] and front.rows == rows and front.width == width
+  }
+}
+
+// Adds up the light on the row that the fronts have just reached.
+pub fn total_light(
+  fronts: [Front],
+  row: Row,
+  suns: ProofOnly<List<Sun>>,
+  rows: ProofOnly<List<Row>>,
+) -> Light {
+  proved require row.has_width(row.existing.size), rows.last() == row
+  proved require all_follow(fronts, suns, rows, row.existing.size)
+  proved require suns.sum(sun => sun.minutes) <= max_minutes
+  claim rules.is_light_on(result, rows, suns, row.existing.size)
+
+  var light = Light.dark(row.existing.size)
+  for i, front in fronts {
+    invariant rules.is_light_on(light, rows, suns[..i], row.existing.size)
+    invariant every x in 0..row.existing.size {
+      max(max(light.before[x], light.after[x]), light.lost[x]) <= suns[..i].sum(sun => sun.minutes)
+    }
+
+    front.add_light(row, edit light)
+  }
+
+  light
+}
+
 // Adds this sun's minutes to the totals of the latest row.
-pub simd fn Front.add_light(self, row: Row, edit light: Light) {
+simd fn Front.add_light(self, row: Row, edit light: Light) {
   require row.has_width(@width), light.has_width(@width)
+  proved require @is_at(row)
+  proved require every x in 0..@width {
+    max(max(light.before[x], light.after[x]), light.lost[x]) + @sun.minutes <= max_minutes
+  }
+
+  claim light.has_width(@width)
+  claim every x in 0..@width {
+    light.before[x] == (old light).before[x] + rules.light_from(@rows, :existing, @sun, x)
+      and light.after[x] == (old light).after[x] + rules.light_from(@rows, :proposed, @sun, x)
+      and light.lost[x] == (old light).lost[x] + rules.loss_of(@rows, @sun, x)
+  }
 
   // These sums can't wrap, as a sweep has at most a year of minutes. A guard would slow the loop.
   minutes = @sun.minutes
@@ -67,23 +134,60 @@ pub simd fn Front.add_light(self, row: Row, edit light: Light) {
 // Every ray enters the row by the same step, so the cells are independent of each other.
 simd fn Front.carry_forward(edit self, row: Row, step: Step) {
   require row.has_width(@width)
+  proved require not @sun.is_sideways()
+  proved require step.is_diagonal == @sun.is_diagonal_at(@rows.size)
+    and step.fall == @sun.fall_at(@rows.size)
+  claim @sun == old @sun and @width == old @width and @rows == old @rows + [row]
 
   if step.is_diagonal { @rays.shift(@sun.columns > 0) }
-  for x in 0..@width { @rays.set(x, @rays.at(x).onto(row, x, step.fall)) }
+  spec rows = @rows + [row]
+  spec sources = @rays
+  prove rows[..rows.size - 1] == @rows
+  prove every x in 0..@width {
+    is_over(sources.at(x), @rows, @sun, rules.sunward_column(rows, @sun, x))
+  }
+
+  for x in 0..@width {
+    invariant every i in 0..x { is_over(@rays.at(i), rows, @sun, i) }
+    invariant every i in x..@width { @rays.at(i) == sources.at(i) }
+
+    ray = @rays.at(x).onto(row, x, step.fall)
+    proof carrying_is_right(@rays.at(x), ray, rows, @sun, x)
+    @rays.set(x, ray)
+  }
+
+  @rows = proof_only(rows)
 }
 
 // Each ray comes from the neighboring column, in this row or the one before. It visits every column
 // on its way, so it can't slip past a thin wall.
 fn Front.carry_sideways(edit self, row: Row) {
   require row.has_width(@width), @sun.is_sideways()
+  claim @sun == old @sun and @width == old @width and @rows == old @rows + [row]
 
+  spec rows = @rows + [row]
+  prove rows[..rows.size - 1] == @rows
   var beside = open_sky, diagonal = open_sky
   for n in 0..@width {
+    invariant is_over(beside, rows, @sun, if @sun.columns > 0 { n - 1 } else { @width - n })
+    invariant is_over(diagonal, @rows, @sun, if @sun.columns > 0 { n - 1 } else { @width - n })
+    invariant every i in 0..@width {
+      is_done = if @sun.columns > 0 { i < n } else { i >= @width - n }
+      if is_done {
+        is_over(@rays.at(i), rows, @sun, i)
+      } else {
+        is_over(@rays.at(i), @rows, @sun, i)
+      }
+    }
+
     x = if @sun.columns > 0 { n } else { @width - 1 - n }
     step = @steps[n]
     source = if step.is_diagonal { diagonal } else { beside }
     diagonal = @rays.at(x)
     beside = source.onto(row, x, step.fall)
+    proof carrying_is_right(source, beside, rows, @sun, x)
     @rays.set(x, beside)
   }
+
+  @rows = proof_only(rows)
 }

@@ -38,6 +38,8 @@ pub fn Ledger.find_stray_cell(self, parks: [ParkId]) -> Size? {
 
 // Adds the cells of the row that the fronts have just reached to their parks.
 pub fn Ledger.add_row(edit self, row: Row, light: Light, fronts: [Front]) {
+  proved require every front in fronts { front.is_at(row) }
+
   for x, park in row.parks {
     if park == no_park { continue }
 

@@ -1,7 +1,7 @@
 // What it means for a cell to be lit, for claims to use. It looks back from a cell toward the sun,
 // and knows nothing of fronts. Each function takes all the rows so far, and is about the last one.
 
-import ./row { ProposalId, Row }
+import ./row { Light, Row }
 import ./sun { Sun, max_height }
 
 pub type City = existing | proposed
@@ -70,19 +70,33 @@ pub spec fn is_lit(rows: [Row], city: City, sun: Sun, x: Int) -> Bool {
   not is_blocked(rows, city, sun, x, height(rows, city, x))
 }
 
-pub spec fn sunlight(rows: [Row], city: City, suns: [Sun], x: Int) -> Int {
-  suns.sum(sun => if is_lit(rows, city, sun, x) { Int(sun.minutes) } else { 0 })
+pub spec fn is_lost(rows: [Row], sun: Sun, x: Int) -> Bool {
+  is_lit(rows, :existing, sun, x) and not is_lit(rows, :proposed, sun, x)
 }
 
-// The minutes in which a cell is lit in the existing city, and shaded in the proposed one.
-pub spec fn loss(rows: [Row], suns: [Sun], x: Int) -> Int {
-  suns.sum(sun => {
-    if is_lit(rows, :existing, sun, x) and not is_lit(rows, :proposed, sun, x) {
-      Int(sun.minutes)
-    } else {
-      0
+pub spec fn light_from(rows: [Row], city: City, sun: Sun, x: Int) -> Int {
+  if is_lit(rows, city, sun, x) { sun.minutes } else { 0 }
+}
+
+pub spec fn loss_of(rows: [Row], sun: Sun, x: Int) -> Int {
+  if is_lost(rows, sun, x) { sun.minutes } else { 0 }
+}
+
+pub spec fn sunlight(rows: [Row], city: City, suns: [Sun], x: Int) -> Int {
+  suns.sum(sun => light_from(rows, city, sun, x))
+}
+
+pub spec fn loss(rows: [Row], suns: [Sun], x: Int) -> Int { suns.sum(sun => loss_of(rows, sun, x)) }
+
+pub spec fn is_light_on(light: Light, rows: [Row], suns: [Sun], width: Int) -> Bool {
+  light.before.size == width
+    and light.after.size == width
+    and light.lost.size == width
+    and every x in 0..width {
+      light.before[x] == sunlight(rows, :existing, suns, x)
+        and light.after[x] == sunlight(rows, :proposed, suns, x)
+        and light.lost[x] == loss(rows, suns, x)
     }
-  })
 }
 
 // Whether the second map has the first one's shape, and is nowhere lower.

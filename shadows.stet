@@ -5,6 +5,7 @@ import ./account { Report }
 import ./front { Front }
 import ./ledger { Ledger, Park }
 import ./row { Light, ParkId, Row }
+import ./rules
 import ./sun { Sun, max_minutes }
 
 // Why a Mapper couldn't be made.
@@ -51,11 +52,24 @@ pub data Output {
 }
 
 // One sweep over a map. Its memory depends on the map's width, and not on the number of rows.
-pub type Mapper { width: Size, fronts: List<Front>, ledger: Ledger, rows_done: Size = 0 }
-  claim every front in @fronts { front.width == @width }
+pub type Mapper {
+  width: Size,
+  fronts: List<Front>,
+  ledger: Ledger,
+  rows_done: Size = 0,
+  // The suns and all the rows so far, which only proofs see.
+  suns: ProofOnly<List<Sun>>,
+  rows: ProofOnly<List<Row>> = proof_only([]),
+}
+  claim @rows.size == @rows_done and @suns.sum(sun => sun.minutes) <= max_minutes
+  claim front.all_follow(@fronts, @suns, @rows, @width)
 
 // Begins a sweep over a map that's `width` cells wide. Nothing outside the map casts a shadow.
 export fn Mapper.new(width: Size, suns: [Sun], parks: [Park]) -> Mapper fails SetupError {
+  claim if succeeds {
+    result.width == width and result.suns == suns and result.rows.size == 0
+  }
+
   if suns.sum(sun => Int(sun.minutes)) > max_minutes { fail :more_than_a_year }
 
   var ledger = Ledger()
@@ -63,12 +77,19 @@ export fn Mapper.new(width: Size, suns: [Sun], parks: [Park]) -> Mapper fails Se
     if not ledger.open(park) { fail :duplicate_park(park: park.id) }
   }
 
-  Mapper { width, fronts: suns.map(sun => Front(sun, width)), ledger }
+  Mapper { width, fronts: suns.map(sun => Front(sun, width)), ledger, suns: proof_only(suns) }
 }
 
 // Takes the next row, and returns its sunlight and the parks that it completes. A row that's
 // refused changes nothing.
 export fn Mapper.push(edit self, row: Row) -> Output fails RowError {
+  claim if fails { identical(self, old self) }
+  claim if succeeds {
+    @rows == old @rows + [row] and @suns == old @suns and @width == old @width
+  }
+
+  claim if succeeds { rules.is_light_on(result.light, @rows, @suns, @width) }
+
   if not row.has_width(@width) { fail :wrong_width(expected: @width) }
   if row.find_unowned_change() is some(column) { fail :change_without_proposal(column: column) }
   if @ledger.find_stray_cell(row.parks) is some(column) {
@@ -76,10 +97,10 @@ export fn Mapper.push(edit self, row: Row) -> Output fails RowError {
   }
 
   y = @rows_done
-  @fronts.parallel_each((_, edit front) => front.advance(row, y))
+  @fronts.parallel_each((_, edit each) => each.advance(row, y))
+  @rows = proof_only(@rows + [row])
 
-  var light = Light.dark(@width)
-  for front in @fronts { front.add_light(row, edit light) }
+  light = front.total_light(@fronts, row, @suns, @rows)
 
   @ledger.add_row(row, light, @fronts)
   passed = @ledger.close_row(y)
