@@ -4,7 +4,7 @@ part proofs/front
 
 import ./ray { Ray, Rays, open_sky }
 import ./row { Light, ProposalId, Row }
-import ./rules { City }
+import ./rules
 import ./sun { Step, Sun, max_minutes }
 
 // The rays over the latest row, which are all that later rows need to know about the earlier ones.
@@ -47,7 +47,7 @@ pub inline fn Front.was_lit(self, row: Row, x: Size) -> Bool {
   proved require @is_at(row)
   claim result == rules.is_lit(@rows, :existing, @sun, x)
 
-  proof shade_is_below_the_top(@rows, :existing, @sun, x, row.existing[x])
+  proof rules.shade_is_below_the_top(@rows, :existing, @sun, x, row.existing[x])
   @rays.at(x).before == row.existing[x]
 }
 
@@ -57,7 +57,7 @@ pub inline fn Front.is_lit(self, row: Row, x: Size) -> Bool {
   proved require @is_at(row)
   claim result == rules.is_lit(@rows, :proposed, @sun, x)
 
-  proof shade_is_below_the_top(@rows, :proposed, @sun, x, row.proposed[x])
+  proof rules.shade_is_below_the_top(@rows, :proposed, @sun, x, row.proposed[x])
   @rays.at(x).after == row.proposed[x]
 }
 
@@ -66,6 +66,7 @@ pub fn Front.culprit(self, row: Row, x: Size) -> ProposalId? {
   require row.has_width(@width), x < @width
   proved require @is_at(row)
   claim (result is not none) == rules.is_lost(@rows, @sun, x)
+  claim if result is some(proposal) { proposal == rules.culprit(@rows, @sun, x) }
 
   if not @was_lit(row, x) or @is_lit(row, x) { return none }
 

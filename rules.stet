@@ -1,7 +1,7 @@
 // What it means for a cell to be lit, for claims to use. It looks back from a cell toward the sun,
 // and knows nothing of fronts. Each function takes all the rows so far, and is about the last one.
 
-import ./row { Light, Row }
+import ./row { Light, Row, no_proposal }
 import ./sun { Sun, max_height }
 
 pub type City = existing | proposed
@@ -97,6 +97,98 @@ pub spec fn is_light_on(light: Light, rows: [Row], suns: [Sun], width: Int) -> B
         and light.after[x] == sunlight(rows, :proposed, suns, x)
         and light.lost[x] == loss(rows, suns, x)
     }
+}
+
+// The height above which a cell has sunlight.
+pub spec fn top(rows: [Row], city: City, sun: Sun, x: Int) -> Int {
+  decreases (rows.size, max(step_into(rows, sun, x) + 1, 0))
+
+  if not is_on_map(rows, x) { return -max_height }
+  source = top(sunward_rows(rows, sun, x), city, sun, sunward_column(rows, sun, x))
+  max(source - rise(rows, sun, x), height(rows, city, x))
+}
+
+// The proposal of the cell that the proposed top comes from, or of the nearest one in a tie.
+pub spec fn caster(rows: [Row], sun: Sun, x: Int) -> Int {
+  decreases (rows.size, max(step_into(rows, sun, x) + 1, 0))
+
+  if not is_on_map(rows, x) { return no_proposal }
+  if top(rows, :proposed, sun, x) == height(rows, :proposed, x) { return proposal_at(rows, x) }
+
+  caster(sunward_rows(rows, sun, x), sun, sunward_column(rows, sun, x))
+}
+
+// The proposal that's charged if a cell loses a sun.
+pub spec fn culprit(rows: [Row], sun: Sun, x: Int) -> Int {
+  if top(rows, :proposed, sun, x) > height(rows, :existing, x) {
+    caster(rows, sun, x)
+  } else {
+    proposal_at(rows, x)
+  }
+}
+
+// Whether a cell that the proposal raises stands between the sun and the point at height `level`.
+pub spec fn is_blocked_by(rows: [Row], proposal: Int, sun: Sun, x: Int, level: Int) -> Bool {
+  decreases (rows.size, max(step_into(rows, sun, x) + 1, 0))
+
+  if not is_on_map(rows, x) { return false }
+  if proposal_at(rows, x) == proposal
+      and height(rows, :existing, x) <= level < height(rows, :proposed, x) {
+    return true
+  }
+
+  is_blocked_by(
+    sunward_rows(rows, sun, x),
+    proposal,
+    sun,
+    sunward_column(rows, sun, x),
+    level + rise(rows, sun, x),
+  )
+}
+
+// A proposal is only charged if it builds into the ray that lights the cell today, or if it lowers
+// the cell itself.
+pub proof fn the_culprit_has_a_part(rows: [Row], sun: Sun, x: Int) {
+  require is_lost(rows, sun, x)
+  claim is_blocked_by(rows, culprit(rows, sun, x), sun, x, height(rows, :existing, x))
+    or (culprit(rows, sun, x) == proposal_at(rows, x)
+      and height(rows, :proposed, x) < height(rows, :existing, x))
+
+  shade_is_below_the_top(rows, :existing, sun, x, height(rows, :existing, x))
+  shade_is_below_the_top(rows, :proposed, sun, x, height(rows, :proposed, x))
+  the_caster_blocks(rows, sun, x, height(rows, :existing, x))
+}
+
+proof fn the_caster_blocks(rows: [Row], sun: Sun, x: Int, level: Int) {
+  decreases (rows.size, max(step_into(rows, sun, x) + 1, 0))
+  claim if top(rows, :existing, sun, x) <= level < top(rows, :proposed, sun, x) {
+    is_blocked_by(rows, caster(rows, sun, x), sun, x, level)
+  }
+
+  if is_on_map(rows, x) {
+    the_caster_blocks(
+      sunward_rows(rows, sun, x),
+      sun,
+      sunward_column(rows, sun, x),
+      level + rise(rows, sun, x),
+    )
+  }
+}
+
+pub proof fn shade_is_below_the_top(rows: [Row], city: City, sun: Sun, x: Int, level: Int) {
+  require level >= -max_height
+  decreases (rows.size, max(step_into(rows, sun, x) + 1, 0))
+  claim is_blocked(rows, city, sun, x, level) == (level < top(rows, city, sun, x))
+
+  if is_on_map(rows, x) {
+    shade_is_below_the_top(
+      sunward_rows(rows, sun, x),
+      city,
+      sun,
+      sunward_column(rows, sun, x),
+      level + rise(rows, sun, x),
+    )
+  }
 }
 
 // Whether the second map has the first one's shape, and is nowhere lower.
