@@ -2,6 +2,8 @@
 
 import ./front { Front }
 import ./row { Light, ParkId, ProposalId, Row }
+import ./rules { Measure }
+import ./sun { Sun }
 
 // What one proposal takes from a park, in cell-minutes.
 pub data Share { proposal: ProposalId, lost: Int }
@@ -32,12 +34,50 @@ pub type Account {
   lost: Int = 0,
   shares: Map<ProposalId, Int> = Map(),
 }
+  claim @lost == @shares.values().sum()
 
-pub fn Account.new() -> Account { Account {} }
+pub spec fn Account.total(self, measure: Measure) -> Int {
+  match measure {
+    :before => @before
+    :after => @after
+    :lost => @lost
+    :charged_to(proposal) => @shares.get(proposal) else 0
+  }
+}
+
+// Whether the report's sunlight, loss and shares are those of all its park's cells in these rows.
+pub spec fn Report.is_right(self, rows: [Row], suns: [Sun]) -> Bool {
+  @before == rules.park_total(rows, suns, @park, :before)
+    and @after == rules.park_total(rows, suns, @park, :after)
+    and @lost == rules.park_total(rows, suns, @park, :lost)
+    and (every share in @shares {
+      share.lost == rules.park_total(rows, suns, @park, :charged_to(share.proposal))
+    })
+    and @shares.sum(share => share.lost) == @lost
+}
+
+pub fn Account.new() -> Account {
+  claim every measure: Measure { result.total(measure) == 0 }
+
+  Account {}
+}
 
 // Adds the cell in column `x` of the row that the fronts have just reached.
-pub fn Account.add_cell(edit self, row: Row, light: Light, fronts: [Front], x: Size) {
-  proved require every front in fronts { front.is_at(row) }
+pub fn Account.add_cell(
+  edit self,
+  row: Row,
+  light: Light,
+  fronts: [Front],
+  x: Size,
+  suns: ProofOnly<List<Sun>>,
+  rows: ProofOnly<List<Row>>,
+) {
+  proved require rows.last() == row, row.has_width(row.existing.size), x < row.existing.size
+  proved require front.all_follow(fronts, suns, rows, row.existing.size)
+  proved require rules.is_light_on(light, rows, suns, row.existing.size)
+  claim every measure: Measure {
+    @total(measure) == (old self).total(measure) + rules.cell_total(rows, suns, measure, x)
+  }
 
   @cells += 1
   if row.proposed[x] != row.existing[x] { @changed_cells += 1 }
@@ -46,7 +86,14 @@ pub fn Account.add_cell(edit self, row: Row, light: Light, fronts: [Front], x: S
   if light.lost[x] == 0 { return }
 
   @lost += light.lost[x]
-  for front in fronts {
+  for i, front in fronts {
+    invariant @shares.values().sum() == old @lost + rules.loss(rows, suns[..i], x)
+    invariant every proposal: ProposalId {
+      (@shares.get(proposal) else 0)
+        == ((old @shares).get(proposal) else 0)
+          + rules.cell_total(rows, suns[..i], :charged_to(proposal), x)
+    }
+
     if front.culprit(row, x) is some(proposal) and front.sun.minutes > 0 {
       @shares.get_or_insert(proposal, 0) += front.sun.minutes
     }
@@ -54,6 +101,12 @@ pub fn Account.add_cell(edit self, row: Row, light: Light, fronts: [Front], x: S
 }
 
 pub fn Account.report(self, park: ParkId) -> Report {
+  claim result.park == park and result.shares.sum(share => share.lost) == result.lost
+  claim result.before == @total(:before)
+    and result.after == @total(:after)
+    and result.lost == @total(:lost)
+  claim every share in result.shares { share.lost == @total(:charged_to(share.proposal)) }
+
   Report {
     park,
     cells: @cells,

@@ -3,6 +3,8 @@
 import ./account { Account, Report }
 import ./front { Front }
 import ./row { Light, ParkId, Row, no_park }
+import ./rules { Measure }
+import ./sun { Sun }
 
 // A park, a street or any other area to measure. It may be of any shape, and in several pieces.
 pub data Park {
@@ -16,6 +18,16 @@ pub type Ledger {
   accounts: Map<ParkId, Account> = Map(),
   // The parks that end in each row, so that a row needn't look at the others.
   endings: Map<Int, List<ParkId>> = Map(),
+}
+  claim not @accounts.has(no_park)
+
+// Whether each account holds the totals of its park's cells in these rows.
+pub spec fn Ledger.is_up_to(self, rows: [Row], suns: [Sun]) -> Bool {
+  every park, account in @accounts {
+    every measure: Measure {
+      account.total(measure) == rules.park_total(rows, suns, park, measure)
+    }
+  }
 }
 
 pub fn Ledger.new() -> Ledger { Ledger {} }
@@ -37,22 +49,51 @@ pub fn Ledger.find_stray_cell(self, parks: [ParkId]) -> Size? {
 }
 
 // Adds the cells of the row that the fronts have just reached to their parks.
-pub fn Ledger.add_row(edit self, row: Row, light: Light, fronts: [Front]) {
-  proved require every front in fronts { front.is_at(row) }
+pub fn Ledger.add_row(
+  edit self,
+  row: Row,
+  light: Light,
+  fronts: [Front],
+  suns: ProofOnly<List<Sun>>,
+  rows: ProofOnly<List<Row>>,
+) {
+  proved require rows.last() == row, row.has_width(row.existing.size)
+  proved require front.all_follow(fronts, suns, rows, row.existing.size)
+  proved require rules.is_light_on(light, rows, suns, row.existing.size)
+  proved require @is_up_to(rows[..rows.size - 1], suns)
+  claim @is_up_to(rows, suns)
 
   for x, park in row.parks {
+    invariant every id, account in @accounts {
+      every measure: Measure {
+        account.total(measure)
+          == rules.park_total(rows[..rows.size - 1], suns, id, measure)
+            + rules.row_total(rows, suns, id, measure, x)
+      }
+    }
+
     if park == no_park { continue }
 
     edit account = @accounts.get(park) else panic("a row with a stray cell is refused")
-    account.add_cell(row, light, fronts, x)
+    account.add_cell(row, light, fronts, x, suns, rows)
   }
 }
 
 // Closes the accounts of the parks that end in row `y`, in the order that they were opened.
-pub fn Ledger.close_row(edit self, y: Size) -> List<Report> {
+pub fn Ledger.close_row(
+  edit self,
+  y: Size,
+  suns: ProofOnly<List<Sun>>,
+  rows: ProofOnly<List<Row>>,
+) -> List<Report> {
+  proved require @is_up_to(rows, suns)
+  claim @is_up_to(rows, suns) and every report in result { report.is_right(rows, suns) }
+
   var reports = List<Report>()
   ending = @endings.swap_remove(y) else return reports
   for park in ending {
+    invariant @is_up_to(rows, suns) and every report in reports { report.is_right(rows, suns) }
+
     account = @accounts.swap_remove(park) else panic("a park ends in only one row")
     reports.push(account.report(park))
   }

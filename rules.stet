@@ -1,7 +1,7 @@
 // What it means for a cell to be lit, for claims to use. It looks back from a cell toward the sun,
 // and knows nothing of fronts. Each function takes all the rows so far, and is about the last one.
 
-import ./row { Light, Row, no_proposal }
+import ./row { Light, ParkId, ProposalId, Row, no_proposal }
 import ./sun { Sun, max_height }
 
 pub type City = existing | proposed
@@ -125,6 +125,38 @@ pub spec fn culprit(rows: [Row], sun: Sun, x: Int) -> Int {
   } else {
     proposal_at(rows, x)
   }
+}
+
+// Something that's added up over a park.
+pub type Measure = before | after | lost | charged_to(ProposalId)
+
+pub spec fn charge(rows: [Row], proposal: Int, sun: Sun, x: Int) -> Int {
+  if culprit(rows, sun, x) == proposal { loss_of(rows, sun, x) } else { 0 }
+}
+
+pub spec fn cell_total(rows: [Row], suns: [Sun], measure: Measure, x: Int) -> Int {
+  match measure {
+    :before => sunlight(rows, :existing, suns, x)
+    :after => sunlight(rows, :proposed, suns, x)
+    :lost => loss(rows, suns, x)
+    :charged_to(proposal) => suns.sum(sun => charge(rows, proposal, sun, x))
+  }
+}
+
+// The total of a park's cells in the last row, up to but not including column `end`.
+pub spec fn row_total(rows: [Row], suns: [Sun], park: ParkId, measure: Measure, end: Int) -> Int {
+  decreases max(end, 0)
+
+  row = rows.last() else return 0
+  if end <= 0 { return 0 }
+  cell = if row.parks.get(end - 1) == park { cell_total(rows, suns, measure, end - 1) } else { 0 }
+  row_total(rows, suns, park, measure, end - 1) + cell
+}
+
+pub spec fn park_total(rows: [Row], suns: [Sun], park: ParkId, measure: Measure) -> Int {
+  row = rows.last() else return 0
+  park_total(rows[..rows.size - 1], suns, park, measure)
+    + row_total(rows, suns, park, measure, row.parks.size)
 }
 
 // Whether a cell that the proposal raises stands between the sun and the point at height `level`.

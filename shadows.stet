@@ -63,6 +63,7 @@ pub type Mapper {
 }
   claim @rows.size == @rows_done and @suns.sum(sun => sun.minutes) <= max_minutes
   claim front.all_follow(@fronts, @suns, @rows, @width)
+  claim @ledger.is_up_to(@rows, @suns)
 
 // Begins a sweep over a map that's `width` cells wide. Nothing outside the map casts a shadow.
 export fn Mapper.new(width: Size, suns: [Sun], parks: [Park]) -> Mapper fails SetupError {
@@ -74,6 +75,8 @@ export fn Mapper.new(width: Size, suns: [Sun], parks: [Park]) -> Mapper fails Se
 
   var ledger = Ledger()
   for park in parks {
+    invariant ledger.is_up_to([], suns)
+
     if not ledger.open(park) { fail :duplicate_park(park: park.id) }
   }
 
@@ -89,6 +92,9 @@ export fn Mapper.push(edit self, row: Row) -> Output fails RowError {
   }
 
   claim if succeeds { rules.is_light_on(result.light, @rows, @suns, @width) }
+  claim if succeeds {
+    every report in result.passed { report.is_right(@rows, @suns) }
+  }
 
   if not row.has_width(@width) { fail :wrong_width(expected: @width) }
   if row.find_unowned_change() is some(column) { fail :change_without_proposal(column: column) }
@@ -102,8 +108,8 @@ export fn Mapper.push(edit self, row: Row) -> Output fails RowError {
 
   light = front.total_light(@fronts, row, @suns, @rows)
 
-  @ledger.add_row(row, light, @fronts)
-  passed = @ledger.close_row(y)
+  @ledger.add_row(row, light, @fronts, @suns, @rows)
+  passed = @ledger.close_row(y, @suns, @rows)
   @rows_done += 1
   Output { light, passed }
 }
