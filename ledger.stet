@@ -20,6 +20,40 @@ pub type Ledger {
   endings: Map<Int, List<ParkId>> = Map(),
 }
   claim not @accounts.has(no_park)
+  claim every _, ending in @endings {
+    every park in ending { @accounts.has(park) and ending.count_of(park) == 1 }
+  }
+  claim every park: ParkId {
+    every a: Int {
+      every b: Int {
+        if @ends_in(park, a) and @ends_in(park, b) { a == b }
+      }
+    }
+  }
+
+pub spec fn Ledger.is_open(self, park: ParkId) -> Bool { @accounts.has(park) }
+
+pub spec fn Ledger.ends_in(self, park: ParkId, y: Int) -> Bool {
+  @endings.get(y) is some(ending) and ending.has(park)
+}
+
+pub spec fn has_distinct_ids(parks: [Park]) -> Bool {
+  every i, park in parks {
+    every j in 0..i { parks[j].id != park.id }
+  }
+}
+
+// Whether the open accounts are those of the listed parks that end in row `first` or later.
+pub spec fn Ledger.awaits(self, parks: [Park], first: Int) -> Bool {
+  (every id: ParkId {
+    @is_open(id) == parks.any(park => park.id == id and park.last_row >= first)
+  })
+    and every id: ParkId {
+      every y: Int {
+        @ends_in(id, y) == (y >= first and parks.any(park => park.id == id and park.last_row == y))
+      }
+    }
+}
 
 // Whether each account holds the totals of its park's cells in these rows.
 pub spec fn Ledger.is_up_to(self, rows: [Row], suns: [Sun]) -> Bool {
@@ -34,6 +68,15 @@ pub fn Ledger.new() -> Ledger { Ledger {} }
 
 // Opens an account for a park. Returns false if it already has one.
 pub fn Ledger.open(edit self, park: Park) -> Bool {
+  claim result == not (old self).is_open(park.id)
+  claim every id: ParkId { @is_open(id) == ((old self).is_open(id) or id == park.id) }
+  claim every id: ParkId {
+    every y: Int {
+      @ends_in(id, y)
+        == ((old self).ends_in(id, y) or (result and id == park.id and y == park.last_row))
+    }
+  }
+
   if @accounts.has(park.id) { return false }
 
   @accounts[park.id] = Account()
@@ -41,7 +84,11 @@ pub fn Ledger.open(edit self, park: Park) -> Bool {
   true
 }
 
-pub fn Ledger.open_parks(self) -> List<ParkId> { @accounts.keys().sorted() }
+pub fn Ledger.open_parks(self) -> List<ParkId> {
+  claim every id: ParkId { result.has(id) == @is_open(id) }
+
+  @accounts.keys().sorted()
+}
 
 // Returns the first column that's marked as a park that has no account.
 pub fn Ledger.find_stray_cell(self, parks: [ParkId]) -> Size? {
@@ -61,7 +108,8 @@ pub fn Ledger.add_row(
   proved require front.all_follow(fronts, suns, rows, row.existing.size)
   proved require rules.is_light_on(light, rows, suns, row.existing.size)
   proved require @is_up_to(rows[..rows.size - 1], suns)
-  claim @is_up_to(rows, suns)
+  claim @is_up_to(rows, suns) and identical(@endings, old @endings)
+  claim every id: ParkId { @is_open(id) == (old self).is_open(id) }
 
   for x, park in row.parks {
     invariant every id, account in @accounts {
@@ -88,10 +136,28 @@ pub fn Ledger.close_row(
 ) -> List<Report> {
   proved require @is_up_to(rows, suns)
   claim @is_up_to(rows, suns) and every report in result { report.is_right(rows, suns) }
+  claim every id: ParkId {
+    result.count(report => report.park == id) == Int((old self).ends_in(id, y))
+  }
+
+  claim every id: ParkId {
+    @is_open(id) == ((old self).is_open(id) and not (old self).ends_in(id, y))
+  }
+
+  claim every id: ParkId {
+    every other: Int {
+      @ends_in(id, other) == (other != y and (old self).ends_in(id, other))
+    }
+  }
 
   var reports = List<Report>()
   ending = @endings.swap_remove(y) else return reports
-  for park in ending {
+  for i, park in ending {
+    invariant reports.map(report => report.park) == ending[..i]
+    invariant every id: ParkId {
+      @accounts.has(id) == ((old @accounts).has(id) and not ending[..i].has(id))
+    }
+
     invariant @is_up_to(rows, suns) and every report in reports { report.is_right(rows, suns) }
 
     account = @accounts.swap_remove(park) else panic("a park ends in only one row")

@@ -3,7 +3,7 @@
 
 import ./account { Report }
 import ./front { Front }
-import ./ledger { Ledger, Park }
+import ./ledger { Ledger, Park, has_distinct_ids }
 import ./row { Light, ParkId, Row }
 import ./rules
 import ./sun { Sun, max_minutes }
@@ -57,43 +57,76 @@ pub type Mapper {
   fronts: List<Front>,
   ledger: Ledger,
   rows_done: Size = 0,
-  // The suns and all the rows so far, which only proofs see.
+  // The suns, the parks and all the rows so far, which only proofs see.
   suns: ProofOnly<List<Sun>>,
+  parks: ProofOnly<List<Park>>,
   rows: ProofOnly<List<Row>> = proof_only([]),
 }
   claim @rows.size == @rows_done and @suns.sum(sun => sun.minutes) <= max_minutes
   claim front.all_follow(@fronts, @suns, @rows, @width)
-  claim @ledger.is_up_to(@rows, @suns)
+  claim has_distinct_ids(@parks)
+  claim @ledger.is_up_to(@rows, @suns) and @ledger.awaits(@parks, @rows_done)
 
 // Begins a sweep over a map that's `width` cells wide. Nothing outside the map casts a shadow.
 export fn Mapper.new(width: Size, suns: [Sun], parks: [Park]) -> Mapper fails SetupError {
+  claim succeeds == (suns.sum(sun => sun.minutes) <= max_minutes and has_distinct_ids(parks))
   claim if succeeds {
-    result.width == width and result.suns == suns and result.rows.size == 0
+    result.width == width
+      and result.suns == suns
+      and result.parks == parks
+      and result.rows.size == 0
   }
 
   if suns.sum(sun => Int(sun.minutes)) > max_minutes { fail :more_than_a_year }
 
   var ledger = Ledger()
-  for park in parks {
-    invariant ledger.is_up_to([], suns)
+  for i, park in parks {
+    invariant ledger.is_up_to([], suns) and ledger.awaits(parks[..i], 0)
+    invariant has_distinct_ids(parks[..i])
 
     if not ledger.open(park) { fail :duplicate_park(park: park.id) }
   }
 
-  Mapper { width, fronts: suns.map(sun => Front(sun, width)), ledger, suns: proof_only(suns) }
+  Mapper {
+    width,
+    fronts: suns.map(sun => Front(sun, width)),
+    ledger,
+    suns: proof_only(suns),
+    parks: proof_only(parks),
+  }
+}
+
+spec fn Mapper.accepts(self, row: Row) -> Bool {
+  row.has_width(@width)
+    and (every x in 0..@width { row.proposed[x] == row.existing[x] or row.proposals[x] != 0 })
+    and every id in row.parks {
+      id == 0 or @parks.any(park => park.id == id and park.last_row >= @rows.size)
+    }
 }
 
 // Takes the next row, and returns its sunlight and the parks that it completes. A row that's
 // refused changes nothing.
 export fn Mapper.push(edit self, row: Row) -> Output fails RowError {
+  claim succeeds == (old self).accepts(row)
   claim if fails { identical(self, old self) }
   claim if succeeds {
-    @rows == old @rows + [row] and @suns == old @suns and @width == old @width
+    @rows == old @rows + [row]
+      and @suns == old @suns
+      and @parks == old @parks
+      and @width == old @width
   }
 
   claim if succeeds { rules.is_light_on(result.light, @rows, @suns, @width) }
   claim if succeeds {
     every report in result.passed { report.is_right(@rows, @suns) }
+  }
+
+  // A park is reported once, with its last row.
+  claim if succeeds {
+    every id: ParkId {
+      ends_here = @parks.any(park => park.id == id and park.last_row == (old @rows).size)
+      result.passed.count(report => report.park == id) == Int(ends_here)
+    }
   }
 
   if not row.has_width(@width) { fail :wrong_width(expected: @width) }
@@ -116,6 +149,9 @@ export fn Mapper.push(edit self, row: Row) -> Output fails RowError {
 
 // Ends the sweep, and fails if any park hasn't been reported.
 export fn Mapper.finish(take self) fails Unfinished {
+  claim fails == (old self).parks.any(park => park.last_row >= (old self).rows.size)
+
   parks = @ledger.open_parks()
+  prove every park in @parks { parks.has(park.id) == (park.last_row >= @rows.size) }
   if not parks.is_empty() { fail Unfinished { parks } }
 }
