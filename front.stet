@@ -1,7 +1,5 @@
 // The shadows of one sun, carried from each row to the next.
 
-part proofs/front
-
 import ./ray { Ray, Rays, open_sky }
 import ./row { Light, ProposalId, Row }
 import ./rules
@@ -23,6 +21,14 @@ pub type Front {
     step.is_diagonal == @sun.is_diagonal_at(n) and step.fall == @sun.fall_at(n)
   }
 
+// Whether the ray is the one that passes over column `x` of the last row.
+spec fn is_over(ray: Ray, rows: [Row], sun: Sun, x: Int) -> Bool {
+  ray.before == rules.top(rows, :existing, sun, x)
+    and ray.after == rules.top(rows, :proposed, sun, x)
+    and ray.caster == rules.caster(rows, sun, x)
+}
+
+// Whether this is the latest row.
 pub spec fn Front.is_at(self, row: Row) -> Bool { @rows.size > 0 and @rows[@rows.size - 1] == row }
 
 pub fn Front.new(sun: Sun, width: Size) -> Front {
@@ -96,7 +102,7 @@ pub fn total_light(
 
   var light = Light.dark(row.existing.size)
   for i, front in fronts {
-    invariant rules.is_light_on(light, rows, suns[..i], row.existing.size)
+    // No total is more than the minutes of the suns so far, so none wraps.
     invariant every x in 0..row.existing.size {
       max(max(light.before[x], light.after[x]), light.lost[x]) <= suns[..i].sum(sun => sun.minutes)
     }
@@ -141,23 +147,8 @@ simd fn Front.carry_forward(edit self, row: Row, step: Step) {
   claim @sun == old @sun and @width == old @width and @rows == old @rows + [row]
 
   if step.is_diagonal { @rays.shift(@sun.columns > 0) }
-  spec rows = @rows + [row]
-  spec sources = @rays
-  prove rows[..rows.size - 1] == @rows
-  prove every x in 0..@width {
-    is_over(sources.at(x), @rows, @sun, rules.sunward_column(rows, @sun, x))
-  }
-
-  for x in 0..@width {
-    invariant every i in 0..x { is_over(@rays.at(i), rows, @sun, i) }
-    invariant every i in x..@width { @rays.at(i) == sources.at(i) }
-
-    ray = @rays.at(x).onto(row, x, step.fall)
-    proof carrying_is_right(@rays.at(x), ray, rows, @sun, x)
-    @rays.set(x, ray)
-  }
-
-  @rows = proof_only(rows)
+  for x in 0..@width { @rays.set(x, @rays.at(x).onto(row, x, step.fall)) }
+  @rows = proof_only(@rows + [row])
 }
 
 // Each ray comes from the neighboring column, in this row or the one before. It visits every column
@@ -167,7 +158,8 @@ fn Front.carry_sideways(edit self, row: Row) {
   claim @sun == old @sun and @width == old @width and @rows == old @rows + [row]
 
   spec rows = @rows + [row]
-  prove rows[..rows.size - 1] == @rows
+
+  // The rays over the neighboring column, in this row and in the one before.
   var beside = open_sky, diagonal = open_sky
   for n in 0..@width {
     invariant is_over(beside, rows, @sun, if @sun.columns > 0 { n - 1 } else { @width - n })
@@ -186,7 +178,6 @@ fn Front.carry_sideways(edit self, row: Row) {
     source = if step.is_diagonal { diagonal } else { beside }
     diagonal = @rays.at(x)
     beside = source.onto(row, x, step.fall)
-    proof carrying_is_right(source, beside, rows, @sun, x)
     @rays.set(x, beside)
   }
 

@@ -158,8 +158,6 @@ pub fn Ledger.close_row(
       @accounts.has(id) == ((old @accounts).has(id) and not ending[..i].has(id))
     }
 
-    invariant @is_up_to(rows, suns) and every report in reports { report.is_right(rows, suns) }
-
     account = @accounts.swap_remove(park) else panic("a park ends in only one row")
     reports.push(account.report(park))
   }

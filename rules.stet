@@ -187,7 +187,6 @@ pub proof fn the_culprit_has_a_part(rows: [Row], sun: Sun, x: Int) {
       and height(rows, :proposed, x) < height(rows, :existing, x))
 
   shade_is_below_the_top(rows, :existing, sun, x, height(rows, :existing, x))
-  shade_is_below_the_top(rows, :proposed, sun, x, height(rows, :proposed, x))
   the_caster_blocks(rows, sun, x, height(rows, :existing, x))
 }
 

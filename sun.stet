@@ -54,6 +54,8 @@ pub fn Sun.step(self, n: Size) -> Step {
   if length == 0 { return Step { is_diagonal: false, fall: max_fall } }  // It's straight overhead.
 
   phase = n % length
+
+  // The steps repeat after `length` of them, which keeps the products small.
   proof portions_repeat(min(@columns.abs(), @rows), n, length)
   proof portions_repeat(@drop, n, length)
   Step {
