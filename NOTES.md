@@ -19,3 +19,14 @@
 5. A proposal is never charged for a loss that it had no part in.
 6. Each park is reported once, with its last row, and none of its cells is left out.
 7. A row that's refused changes nothing.
+
+## Other rules
+- A ray that just grazes a surface lights it.
+- A cell that's lowered into shade is charged to its own proposal, unless a new shadow would have
+  covered its old surface too.
+- A cell belongs to at most one park and one proposal. A listed park with no cells is reported as zeros.
+- Where a ray rounds to the next cell depends on its distance from the map's edge, so cropping a map
+  can move a shadow's edge by a cell.
+- Heights are within 500 km of zero, so that they fit the 32-bit loops. There's no value for "no data".
+- One sweep's suns add up to at most a leap year of minutes.
+- The sample job takes a sun for every 15 minutes of solar time, from sunrise to sunset.

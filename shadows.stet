@@ -51,7 +51,7 @@ pub data Output {
   passed: List<Report>,
 }
 
-// One sweep over a map. Its memory depends on the map's width, and not on the number of rows.
+// One sweep over a map. Its memory grows with the width, the suns and the parks, but not the rows.
 pub type Mapper {
   width: Size,
   fronts: List<Front>,
