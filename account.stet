@@ -35,6 +35,7 @@ pub type Account {
   shares: Map<ProposalId, Int> = Map(),
 }
   claim @lost == @shares.values().sum()
+  claim every _, lost in @shares { lost > 0 }
 
 pub spec fn Account.total(self, measure: Measure) -> Int {
   match measure {
@@ -46,6 +47,7 @@ pub spec fn Account.total(self, measure: Measure) -> Int {
 }
 
 // Whether the report's sunlight, loss and shares are those of all its park's cells in these rows.
+// Each proposal that's charged anything is listed once, and no other is.
 pub spec fn Report.is_right(self, rows: [Row], suns: [Sun]) -> Bool {
   @before == rules.park_total(rows, suns, @park, :before)
     and @after == rules.park_total(rows, suns, @park, :after)
@@ -54,6 +56,15 @@ pub spec fn Report.is_right(self, rows: [Row], suns: [Sun]) -> Bool {
       share.lost == rules.park_total(rows, suns, @park, :charged_to(share.proposal))
     })
     and @shares.sum(share => share.lost) == @lost
+    and is_in_order(@shares)
+    and every proposal: ProposalId {
+      is_charged = rules.park_total(rows, suns, @park, :charged_to(proposal)) > 0
+      @shares.count(share => share.proposal == proposal) == Int(is_charged)
+    }
+}
+
+spec fn is_in_order(shares: [Share]) -> Bool {
+  every i in 1..shares.size { shares[i - 1].proposal < shares[i].proposal }
 }
 
 pub fn Account.new() -> Account {
@@ -106,6 +117,11 @@ pub fn Account.report(self, park: ParkId) -> Report {
     and result.after == @total(:after)
     and result.lost == @total(:lost)
   claim every share in result.shares { share.lost == @total(:charged_to(share.proposal)) }
+  claim is_in_order(result.shares)
+  claim every proposal: ProposalId {
+    result.shares.count(share => share.proposal == proposal)
+      == Int(@total(:charged_to(proposal)) > 0)
+  }
 
   Report {
     park,

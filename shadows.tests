@@ -176,6 +176,18 @@ test "overlapping shadows are counted once" {
   ]
 }
 
+test "each proposal that takes any sunlight is listed once, in the order of their numbers" {
+  // Proposal 3 is too low to shade anything, and 4 only blocks a sun that lasts no minutes.
+  rows = [
+    Row { ..row_of([0, 0, 0, 0, 0], [9, 9, 1, 9, 0]), proposals: [2, 1, 3, 4, 0] },
+    Row { ..row_of([0, 0, 0, 0, 0], [0, 0, 0, 0, 0]), parks: [5, 5, 5, 0, 5] },
+  ]
+
+  instant = Sun { columns: 1, rows: 1, drop: 1000, minutes: 0 }
+  expect reports(rows, [noon, instant])[0].shares
+    == [Share { proposal: 1, lost: 60 }, Share { proposal: 2, lost: 60 }]
+}
+
 test "a park in pieces is reported once, with its last row" {
   var mapper = Mapper(1, [noon], [Park { id: 4, last_row: 2 }, Park { id: 3, last_row: 2 }])
   expect mapper.push(Row { ..row_of([0], [0]), parks: [4] }).passed == []
