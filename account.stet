@@ -39,19 +39,25 @@ pub type Account {
 
 pub spec fn Account.total(self, measure: Measure) -> Int {
   match measure {
+    :cells => @cells
+    :changed_cells => @changed_cells
     :before => @before
     :after => @after
     :lost => @lost
+    :gained => @after - (@before - @lost)
     :charged_to(proposal) => @shares.get(proposal) else 0
   }
 }
 
-// Whether the report's sunlight, loss and shares are those of all its park's cells in these rows.
+// Whether the report's figures and shares are those of all its park's cells in these rows.
 // Each proposal that's charged anything is listed once, and no other is.
 pub spec fn Report.is_right(self, rows: [Row], suns: [Sun]) -> Bool {
-  @before == rules.park_total(rows, suns, @park, :before)
+  @cells == rules.park_total(rows, suns, @park, :cells)
+    and @changed_cells == rules.park_total(rows, suns, @park, :changed_cells)
+    and @before == rules.park_total(rows, suns, @park, :before)
     and @after == rules.park_total(rows, suns, @park, :after)
     and @lost == rules.park_total(rows, suns, @park, :lost)
+    and @gained == rules.park_total(rows, suns, @park, :gained)
     and (every share in @shares {
       share.lost == rules.park_total(rows, suns, @park, :charged_to(share.proposal))
     })
@@ -90,6 +96,7 @@ pub fn Account.add_cell(
     @total(measure) == (old self).total(measure) + rules.cell_total(rows, suns, measure, x)
   }
 
+  proof rules.a_cell_balances(rows, suns, x)
   @cells += 1
   if row.proposed[x] != row.existing[x] { @changed_cells += 1 }
   @before += light.before[x]
@@ -113,9 +120,12 @@ pub fn Account.add_cell(
 
 pub fn Account.report(self, park: ParkId) -> Report {
   claim result.park == park and result.shares.sum(share => share.lost) == result.lost
-  claim result.before == @total(:before)
+  claim result.cells == @total(:cells)
+    and result.changed_cells == @total(:changed_cells)
+    and result.before == @total(:before)
     and result.after == @total(:after)
     and result.lost == @total(:lost)
+    and result.gained == @total(:gained)
   claim every share in result.shares { share.lost == @total(:charged_to(share.proposal)) }
   claim is_in_order(result.shares)
   claim every proposal: ProposalId {

@@ -82,11 +82,17 @@ pub spec fn loss_of(rows: [Row], sun: Sun, x: Int) -> Int {
   if is_lost(rows, sun, x) { sun.minutes } else { 0 }
 }
 
+pub spec fn gain_of(rows: [Row], sun: Sun, x: Int) -> Int {
+  if is_lit(rows, :existing, sun, x) { 0 } else { light_from(rows, :proposed, sun, x) }
+}
+
 pub spec fn sunlight(rows: [Row], city: City, suns: [Sun], x: Int) -> Int {
   suns.sum(sun => light_from(rows, city, sun, x))
 }
 
 pub spec fn loss(rows: [Row], suns: [Sun], x: Int) -> Int { suns.sum(sun => loss_of(rows, sun, x)) }
+
+pub spec fn gain(rows: [Row], suns: [Sun], x: Int) -> Int { suns.sum(sun => gain_of(rows, sun, x)) }
 
 pub spec fn is_light_on(light: Light, rows: [Row], suns: [Sun], width: Int) -> Bool {
   light.before.size == width
@@ -128,7 +134,7 @@ pub spec fn culprit(rows: [Row], sun: Sun, x: Int) -> Int {
 }
 
 // Something that's added up over a park.
-pub type Measure = before | after | lost | charged_to(ProposalId)
+pub type Measure = cells | changed_cells | before | after | lost | gained | charged_to(ProposalId)
 
 pub spec fn charge(rows: [Row], proposal: Int, sun: Sun, x: Int) -> Int {
   if culprit(rows, sun, x) == proposal { loss_of(rows, sun, x) } else { 0 }
@@ -136,9 +142,12 @@ pub spec fn charge(rows: [Row], proposal: Int, sun: Sun, x: Int) -> Int {
 
 pub spec fn cell_total(rows: [Row], suns: [Sun], measure: Measure, x: Int) -> Int {
   match measure {
+    :cells => 1
+    :changed_cells => Int(height(rows, :proposed, x) != height(rows, :existing, x))
     :before => sunlight(rows, :existing, suns, x)
     :after => sunlight(rows, :proposed, suns, x)
     :lost => loss(rows, suns, x)
+    :gained => gain(rows, suns, x)
     :charged_to(proposal) => suns.sum(sun => charge(rows, proposal, sun, x))
   }
 }
@@ -157,6 +166,12 @@ pub spec fn park_total(rows: [Row], suns: [Sun], park: ParkId, measure: Measure)
   row = rows.last() else return 0
   park_total(rows[..rows.size - 1], suns, park, measure)
     + row_total(rows, suns, park, measure, row.parks.size)
+}
+
+// So the code can work out what's gained from the other three, and needn't add it up.
+pub proof fn a_cell_balances(rows: [Row], suns: [Sun], x: Int) {
+  claim sunlight(rows, :proposed, suns, x)
+    == sunlight(rows, :existing, suns, x) - loss(rows, suns, x) + gain(rows, suns, x)
 }
 
 // Whether a cell that the proposal raises stands between the sun and the point at height `level`.

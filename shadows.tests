@@ -188,6 +188,28 @@ test "each proposal that takes any sunlight is listed once, in the order of thei
     == [Share { proposal: 1, lost: 60 }, Share { proposal: 2, lost: 60 }]
 }
 
+test "a report counts the cells that change, and keeps what's gained apart from what's lost" {
+  // A wall comes down in one column and goes up in the next. In the third, the park gets a mound.
+  rows = [
+    row_of([9, 0, 0], [0, 9, 0]),
+    Row { ..row_of([0, 0, 0], [0, 0, 1]), parks: [5, 5, 5] },
+    Row { ..row_of([0, 0, 0], [0, 0, 0]), parks: [5, 0, 0] },
+  ]
+
+  expect reports(rows, [noon]) == [
+    Report {
+      park: 5,
+      cells: 4,
+      changed_cells: 1,
+      before: 120,
+      after: 180,
+      lost: 60,
+      gained: 120,
+      shares: [Share { proposal: 2, lost: 60 }],
+    },
+  ]
+}
+
 test "a park in pieces is reported once, with its last row" {
   var mapper = Mapper(1, [noon], [Park { id: 4, last_row: 2 }, Park { id: 3, last_row: 2 }])
   expect mapper.push(Row { ..row_of([0], [0]), parks: [4] }).passed == []
