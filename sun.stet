@@ -99,6 +99,102 @@ pub spec fn Sun.fall_at(self, n: Int) -> Int {
   if length == 0 { max_fall } else { min(exact_portion(@drop, n, length), max_fall) }
 }
 
+// How many of the `count` steps that end with number `n` are diagonal.
+pub spec fn Sun.diagonals(self, n: Int, count: Int) -> Int {
+  decreases max(count, 0)
+  claim 0 <= result <= max(count, 0)
+
+  if count <= 0 { 0 } else { Int(@is_diagonal_at(n)) + @diagonals(n - 1, count - 1) }
+}
+
+// How far a ray falls in those steps.
+pub spec fn Sun.descent(self, n: Int, count: Int) -> Int {
+  decreases max(count, 0)
+  claim result >= 0
+
+  if count <= 0 { 0 } else { @fall_at(n) + @descent(n - 1, count - 1) }
+}
+
+// Whether a whole number is less than 1 away from the exact fraction `numerator / denominator`.
+pub spec fn is_near(number: Int, numerator: Int, denominator: Int) -> Bool {
+  -denominator < number * denominator - numerator < denominator
+}
+
+// However many steps a ray takes, and wherever it starts, it's less than a cell off its true
+// course.
+pub proof fn a_ray_keeps_its_course(sun: Sun, n: Int, count: Int) {
+  spec length = max(sun.columns.abs(), sun.rows)
+  spec amount = min(sun.columns.abs(), sun.rows)
+
+  require length > 0, count >= 0
+
+  claim is_near(sun.diagonals(n, count), count * amount, length)
+
+  diagonals_add_up(sun, n, count)
+  distances_are_near(amount, n + 1, count, length)
+}
+
+// It's also less than a millimeter off its true height, unless each step already falls past every
+// height that a map can have.
+pub proof fn a_ray_keeps_its_slope(sun: Sun, n: Int, count: Int) {
+  spec length = max(sun.columns.abs(), sun.rows)
+
+  require count >= 0
+
+  claim if sun.drop < max_fall * length {
+    is_near(sun.descent(n, count), count * sun.drop, length)
+  } else {
+    sun.descent(n, count) == count * max_fall
+  }
+
+  falls_add_up(sun, n, count)
+  if length > 0 { distances_are_near(sun.drop, n + 1, count, length) }
+}
+
+proof fn diagonals_add_up(sun: Sun, n: Int, count: Int) {
+  spec length = max(sun.columns.abs(), sun.rows)
+  spec amount = min(sun.columns.abs(), sun.rows)
+
+  require length > 0, count >= 0
+  decreases count
+
+  claim sun.diagonals(n, count)
+    == distance(amount, n + 1, length) - distance(amount, n + 1 - count, length)
+
+  if count > 0 {
+    distances_are_near(amount, n + 1, 1, length)
+    diagonals_add_up(sun, n - 1, count - 1)
+  }
+}
+
+proof fn falls_add_up(sun: Sun, n: Int, count: Int) {
+  spec length = max(sun.columns.abs(), sun.rows)
+
+  require count >= 0
+  decreases count
+
+  claim sun.descent(n, count)
+    == if sun.drop < max_fall * length {
+      distance(sun.drop, n + 1, length) - distance(sun.drop, n + 1 - count, length)
+    } else {
+      count * max_fall
+    }
+
+  if count > 0 {
+    if length > 0 { distances_are_near(sun.drop, n + 1, 1, length) }
+    falls_add_up(sun, n - 1, count - 1)
+  }
+}
+
+proof fn distances_are_near(amount: Int, n: Int, count: Int, length: Int) {
+  require length > 0
+  claim is_near(
+    distance(amount, n, length) - distance(amount, n - count, length),
+    count * amount,
+    length,
+  )
+}
+
 proof fn portions_repeat(amount: Int, n: Int, length: Int) {
   require amount >= 0, n >= 0, length > 0
   claim exact_portion(amount, n % length, length) == exact_portion(amount, n, length)

@@ -36,3 +36,23 @@ test "a ray stays within a cell and a millimeter of the true line" (
   expect (diagonals * length - steps.size * min(sun.columns.abs(), sun.rows)).abs() < length
   expect (fallen * length - steps.size * sun.drop).abs() < length
 }
+
+test "a ray doesn't drift, even over more steps than its pattern has" {
+  sun = each(
+    Sun { columns: 1, rows: 1_000_000, drop: 1, minutes: 1 },
+    Sun { columns: -1_000_000, rows: 999_999, drop: 999_999_999_999, minutes: 1 },
+    Sun { columns: 999_983, rows: 618_034, drop: 17_452_406, minutes: 1 },
+  )
+
+  // How far the ray is off the true line, in units of 1 / length of a cell or a millimeter.
+  length = max(sun.columns.abs(), sun.rows)
+  var aside = 0, below = 0, worst = 0
+  for n in 0..1_100_000 {
+    step = sun.step(n)
+    aside += Int(step.is_diagonal) * length - min(sun.columns.abs(), sun.rows)
+    below += Int(step.fall) * length - sun.drop
+    worst = max(worst, max(aside.abs(), below.abs()))
+  }
+
+  expect 2 * worst <= length
+}
