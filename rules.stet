@@ -6,6 +6,19 @@ import ./sun { Sun, max_height }
 
 pub type City = existing | proposed
 
+// Whether each of the row's lists has this width, and each change of height has a proposal.
+pub spec fn is_well_formed(row: Row, width: Int) -> Bool {
+  row.existing.size == width
+    and row.proposed.size == width
+    and row.proposals.size == width
+    and row.parks.size == width
+    and every x in 0..width { row.proposed[x] == row.existing[x] or row.proposals[x] != 0 }
+}
+
+pub spec fn is_map(rows: [Row], width: Int) -> Bool {
+  every row in rows { is_well_formed(row, width) }
+}
+
 pub spec fn is_on_map(rows: [Row], x: Int) -> Bool {
   rows.size > 0 and 0 <= x < rows[rows.size - 1].existing.size
 }

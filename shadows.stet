@@ -64,7 +64,7 @@ pub type Mapper {
 }
   claim @rows.size == @rows_done and @suns.sum(sun => sun.minutes) <= max_minutes
   claim front.all_follow(@fronts, @suns, @rows, @width)
-  claim has_distinct_ids(@parks)
+  claim rules.is_map(@rows, @width) and has_distinct_ids(@parks)
   claim @ledger.is_up_to(@rows, @suns) and @ledger.awaits(@parks, @rows_done)
 
 // Begins a sweep over a map that's `width` cells wide. Nothing outside the map casts a shadow.
@@ -97,11 +97,9 @@ export fn Mapper.new(width: Size, suns: [Sun], parks: [Park]) -> Mapper fails Se
 }
 
 spec fn Mapper.accepts(self, row: Row) -> Bool {
-  row.has_width(@width)
-    and (every x in 0..@width { row.proposed[x] == row.existing[x] or row.proposals[x] != 0 })
-    and every id in row.parks {
-      id == 0 or @parks.any(park => park.id == id and park.last_row >= @rows.size)
-    }
+  rules.is_well_formed(row, @width) and every id in row.parks {
+    id == 0 or @parks.any(park => park.id == id and park.last_row >= @rows.size)
+  }
 }
 
 // Takes the next row, and returns its sunlight and the parks that it completes. A row that's
