@@ -206,13 +206,17 @@ pub spec fn is_blocked_by(rows: [Row], proposal: Int, sun: Sun, x: Int, level: I
   )
 }
 
-// A proposal is only charged if it builds into the ray that lights the cell today, or if it lowers
-// the cell itself.
+// Whether the proposal builds into the ray that lights the cell today, or lowers the cell itself.
+pub spec fn has_a_part(rows: [Row], proposal: Int, sun: Sun, x: Int) -> Bool {
+  is_blocked_by(rows, proposal, sun, x, height(rows, :existing, x))
+    or (proposal == proposal_at(rows, x)
+      and height(rows, :proposed, x) < height(rows, :existing, x))
+}
+
+// A proposal is only charged for a loss that it has a part in.
 pub proof fn the_culprit_has_a_part(rows: [Row], sun: Sun, x: Int) {
   require is_lost(rows, sun, x)
-  claim is_blocked_by(rows, culprit(rows, sun, x), sun, x, height(rows, :existing, x))
-    or (culprit(rows, sun, x) == proposal_at(rows, x)
-      and height(rows, :proposed, x) < height(rows, :existing, x))
+  claim has_a_part(rows, culprit(rows, sun, x), sun, x)
 
   shade_is_below_the_top(rows, :existing, sun, x, height(rows, :existing, x))
   the_caster_blocks(rows, sun, x, height(rows, :existing, x))
@@ -283,7 +287,7 @@ pub proof fn raising_never_adds_sunlight(
   }
 }
 
-proof fn raising_never_unblocks(
+pub proof fn raising_never_unblocks(
   low: [Row],
   low_city: City,
   high: [Row],
