@@ -36,6 +36,7 @@ pub type Account {
 }
   claim @lost == @shares.values().sum()
   claim every _, lost in @shares { lost > 0 }
+  claim 0 <= @lost <= @before and 0 <= @after
 
 pub spec fn Account.total(self, measure: Measure) -> Int {
   match measure {
@@ -97,13 +98,13 @@ pub fn Account.add_cell(
   }
 
   proof rules.a_cell_balances(rows, suns, x)
-  @cells += 1
-  if row.proposed[x] != row.existing[x] { @changed_cells += 1 }
-  @before += light.before[x]
-  @after += light.after[x]
+  add(edit @cells, 1)
+  if row.proposed[x] != row.existing[x] { add(edit @changed_cells, 1) }
+  add(edit @before, light.before[x])
+  add(edit @after, light.after[x])
   if light.lost[x] == 0 { return }
 
-  @lost += light.lost[x]
+  add(edit @lost, light.lost[x])
   for i, front in fronts {
     invariant @shares.values().sum() == old @lost + rules.loss(rows, suns[..i], x)
     invariant every proposal: ProposalId {
@@ -113,10 +114,17 @@ pub fn Account.add_cell(
     }
 
     if front.culprit(row, x) is some(proposal) and front.sun.minutes > 0 {
-      @shares.get_or_insert(proposal, 0) += front.sun.minutes
+      add(edit @shares.get_or_insert(proposal, 0), front.sun.minutes)
     }
   }
 }
+
+inline fn add(edit total: Int, amount: u32) {
+  total = total.checked_add(amount) else count_is_full()
+}
+
+// The library's only panic. It takes a park of 17 trillion cells, or a map of 2^56 rows.
+pub fn count_is_full() -> never { panic("a count is too large for 64 bits") }
 
 pub fn Account.report(self, park: ParkId) -> Report {
   claim result.park == park and result.shares.sum(share => share.lost) == result.lost

@@ -88,6 +88,21 @@ pub spec fn all_follow(fronts: [Front], suns: [Sun], rows: [Row], width: Int) ->
   }
 }
 
+// Carries every sun's shadows onto the next row, which is row number `y`.
+pub fn advance_all(
+  edit fronts: [Front],
+  row: Row,
+  y: Size,
+  suns: ProofOnly<List<Sun>>,
+  rows: ProofOnly<List<Row>>,
+) {
+  proved require row.has_width(row.existing.size), y == rows.size
+  proved require all_follow(fronts, suns, rows, row.existing.size)
+  claim all_follow(fronts, suns, rows + [row], row.existing.size)
+
+  fronts.parallel_each((_, edit each) => each.advance(row, y))
+}
+
 // Adds up the light on the row that the fronts have just reached.
 pub fn total_light(
   fronts: [Front],

@@ -108,6 +108,7 @@ pub fn Ledger.add_row(
   proved require front.all_follow(fronts, suns, rows, row.existing.size)
   proved require rules.is_light_on(light, rows, suns, row.existing.size)
   proved require @is_up_to(rows[..rows.size - 1], suns)
+  proved require every id in row.parks { id == no_park or @is_open(id) }
   claim @is_up_to(rows, suns) and identical(@endings, old @endings)
   claim every id: ParkId { @is_open(id) == (old self).is_open(id) }
 
@@ -158,6 +159,10 @@ pub fn Ledger.close_row(
       @accounts.has(id) == ((old @accounts).has(id) and not ending[..i].has(id))
     }
 
+    prove ending.count_of(park) == 1
+    prove ending == ending[..i] + [park] + ending[i + 1..]
+    prove not ending[..i].has(park)
+    prove @accounts.has(park)
     account = @accounts.swap_remove(park) else panic("a park ends in only one row")
     reports.push(account.report(park))
   }

@@ -1,7 +1,7 @@
 // Turns the rows of a city's height map into minutes of sunlight. Make a `Mapper`, and push the
 // rows to it in order, starting from the sunward side.
 
-import ./account { Report }
+import ./account { Report, count_is_full }
 import ./front { Front }
 import ./ledger { Ledger, Park, has_distinct_ids }
 import ./row { Light, ParkId, Row }
@@ -69,6 +69,7 @@ pub type Mapper {
 
 // Begins a sweep over a map that's `width` cells wide. Nothing outside the map casts a shadow.
 export fn Mapper.new(width: Size, suns: [Sun], parks: [Park]) -> Mapper fails SetupError {
+  claim never panics
   claim succeeds == (suns.sum(sun => sun.minutes) <= max_minutes and has_distinct_ids(parks))
   claim if succeeds {
     result.width == width
@@ -77,7 +78,7 @@ export fn Mapper.new(width: Size, suns: [Sun], parks: [Park]) -> Mapper fails Se
       and result.rows.size == 0
   }
 
-  if suns.sum(sun => Int(sun.minutes)) > max_minutes { fail :more_than_a_year }
+  if suns.sum(sun => i128(sun.minutes)) > max_minutes { fail :more_than_a_year }
 
   var ledger = Ledger()
   for i, park in parks {
@@ -105,6 +106,7 @@ spec fn Mapper.accepts(self, row: Row) -> Bool {
 // Takes the next row, and returns its sunlight and the parks that it completes. A row that's
 // refused changes nothing.
 export fn Mapper.push(edit self, row: Row) -> Output fails RowError {
+  claim never panics except [count_is_full]
   claim succeeds == (old self).accepts(row)
   claim if fails { identical(self, old self) }
   claim if succeeds {
@@ -134,19 +136,20 @@ export fn Mapper.push(edit self, row: Row) -> Output fails RowError {
   }
 
   y = @rows_done
-  @fronts.parallel_each((_, edit each) => each.advance(row, y))
+  front.advance_all(edit @fronts, row, y, @suns, @rows)
   @rows = proof_only(@rows + [row])
 
   light = front.total_light(@fronts, row, @suns, @rows)
 
   @ledger.add_row(row, light, @fronts, @suns, @rows)
   passed = @ledger.close_row(y, @suns, @rows)
-  @rows_done += 1
+  @rows_done = Size.of(y + 1) else count_is_full()
   Output { light, passed }
 }
 
 // Ends the sweep, and fails if any park hasn't been reported.
 export fn Mapper.finish(take self) fails Unfinished {
+  claim never panics
   claim fails == (old self).parks.any(park => park.last_row >= (old self).rows.size)
 
   parks = @ledger.open_parks()
