@@ -25,10 +25,12 @@ fn line_of_sight(sun: Sun, width: Int, x: Int, y: Int) -> List<Sighted> {
       nearest(amount * here, length) - nearest(amount * there, length)
     })
 
-    cells.push(Sighted { x: x - side * moved[0], y: y - moved[1], descent: moved[2] })
+    cell = Sighted { x: x - side * moved[0], y: y - moved[1], descent: moved[2] }
+    if not (0 <= cell.x < width and cell.y >= 0) { break }
+    cells.push(cell)
   }
 
-  cells.filter(cell => 0 <= cell.x < width and cell.y >= 0)
+  cells
 }
 
 fn was_lit(rows: [Row], sun: Sun, x: Int, y: Int) -> Bool {
@@ -43,17 +45,22 @@ fn is_lit(rows: [Row], sun: Sun, x: Int, y: Int) -> Bool {
   })
 }
 
-pub fn light_on(rows: [Row], suns: [Sun], y: Int) -> Light {
-  var light = Light { before: [], after: [], lost: [] }
-  for x in 0..rows[y].existing.size {
-    light.before.push(minutes(suns.filter(sun => was_lit(rows, sun, x, y))))
-    light.after.push(minutes(suns.filter(sun => is_lit(rows, sun, x, y))))
-    light.lost.push(
-      minutes(suns.filter(sun => was_lit(rows, sun, x, y) and not is_lit(rows, sun, x, y)))
-    )
-  }
+// Returns a cell's minutes before and after, and those that it loses.
+pub fn light_at(rows: [Row], suns: [Sun], x: Int, y: Int) -> (u32, u32, u32) {
+  (
+    minutes(suns.filter(sun => was_lit(rows, sun, x, y))),
+    minutes(suns.filter(sun => is_lit(rows, sun, x, y))),
+    minutes(suns.filter(sun => was_lit(rows, sun, x, y) and not is_lit(rows, sun, x, y))),
+  )
+}
 
-  light
+pub fn light_on(rows: [Row], suns: [Sun], y: Int) -> Light {
+  cells = List.filled_by(rows[y].existing.size, x => light_at(rows, suns, x, y))
+  Light {
+    before: cells.map(cell => cell.0),
+    after: cells.map(cell => cell.1),
+    lost: cells.map(cell => cell.2),
+  }
 }
 
 fn minutes(suns: [Sun]) -> u32 { u32(suns.sum(sun => Int(sun.minutes))) }

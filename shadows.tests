@@ -49,9 +49,11 @@ fn random_city(edit rng: random.Rng) -> List<Row> {
     var row = Row { existing: [], proposed: [], proposals: [], parks: [] }
     for _ in 0..width {
       height = if rng.below(4) == 0 { rng.below(9) - 2 } else { 0 }
+      proposed = if rng.below(4) == 0 { rng.below(12) - 2 } else { height }
+      is_owned = proposed != height or rng.below(3) == 0
       row.existing.push(Height(height))
-      row.proposed.push(Height(if rng.below(4) == 0 { rng.below(12) - 2 } else { height }))
-      row.proposals.push(u32(1 + rng.below(3)))
+      row.proposed.push(Height(proposed))
+      row.proposals.push(if is_owned { u32(1 + rng.below(3)) } else { 0 })
       row.parks.push(u32(rng.below(4)))
     }
 
@@ -69,6 +71,59 @@ fn random_suns(edit rng: random.Rng) -> List<Sun> {
       rows: rng.below(5),
       drop: 1 + rng.below(8),
       minutes: u32(rng.below(90)),
+    })
+  }
+
+  suns
+}
+
+// A strip of a city in 1 m cells, on a slope. Most of its cells have no proposal and no park. Each
+// site has a few overlapping proposals, which build or demolish, and a small park just behind them.
+fn wide_city(edit rng: random.Rng) -> List<Row> {
+  (width, depth) = (1000 + rng.below(3000), 8 + rng.below(16))
+  var rows = List<Row>()
+  for y in 0..depth {
+    var heights = List<Height>()
+    while heights.size < width {
+      roof = if rng.below(5) == 0 { rng.below(9000) } else { 0 }
+      for _ in 0..min(1 + rng.below(12), width - heights.size) {
+        heights.push(Height(roof + 7 * heights.size - 30 * y - 9000))
+      }
+    }
+
+    nothing = List.filled(width, u32(0))
+    rows.push(Row { existing: heights, proposed: heights, proposals: nothing, parks: nothing })
+  }
+
+  for site_x in [0, width - 8, rng.below(width - 8), rng.below(width - 8)] {
+    site_y = rng.below(depth - 6)
+    for _ in 0..3 {
+      (proposal, change) = (u32(1 + rng.below(0xffff_ffff)), rng.below(40_000) - 8000)
+      (left, y) = (site_x + rng.below(6), site_y + rng.below(4))
+      for x in left..left + 3 {
+        rows[y].proposed[x] = Height(rows[y].existing[x] + change)
+        rows[y].proposals[x] = proposal
+      }
+    }
+
+    park = u32(1 + rng.below(0xffff_ffff))
+    for _ in 0..8 {
+      rows[site_y + 3 + rng.below(4)].parks[site_x + rng.below(8)] = park
+    }
+  }
+
+  rows
+}
+
+// Dozens of suns from all over the half of the sky, at the scale that the Rust job uses.
+fn many_suns(edit rng: random.Rng) -> List<Sun> {
+  var suns = List<Sun>()
+  for _ in 0..24 + rng.below(48) {
+    suns.push(Sun {
+      columns: rng.below(2_000_001) - 1_000_000,
+      rows: rng.below(1_000_001),
+      drop: 1 + rng.below(2_000_000_000),
+      minutes: u32(1 + rng.below(900)),
     })
   }
 
@@ -143,6 +198,7 @@ test "raising a building never adds sunlight to an unchanged cell" (seed: u64) {
   (raised_x, raised_y) = (rng.below(rows[0].existing.size), rng.below(rows.size))
   var raised = copy rows
   raised[raised_y].proposed[raised_x] += i32(1 + rng.below(9))
+  raised[raised_y].proposals[raised_x] = 4
 
   (low, high) = (sweep(rows, suns), sweep(raised, suns))
   for y, row in rows {
@@ -250,6 +306,33 @@ test "each park's report is the model's, and its shares add up" (seed: u64) {
     expect output.passed == ending.map(park => model.report_on(rows, suns, park.id))
     for report in output.passed { expect report.shares.sum(share => share.lost) == report.lost }
   }
+}
+
+// The model is too slow to look from every cell, so it takes the parks, the edges and a few others.
+test "a city that's thousands of cells wide, under dozens of suns, is the model's" (seed: u64) {
+  set_time_limit(120s)
+  var rng = random.new(seed)
+  (rows, suns) = (wide_city(edit rng), many_suns(edit rng))
+  (width, parks) = (rows[0].existing.size, parks_in(rows))
+  for y, output in outputs(rows, suns) {
+    light = output.light
+    for x in [0, width - 1, rng.below(width), light.lost.find_max_by(lost => lost) else 0] {
+      expect (light.before[x], light.after[x], light.lost[x]) == model.light_at(rows, suns, x, y)
+    }
+
+    ending = parks.filter(park => park.last_row == y)
+    expect output.passed == ending.map(park => model.report_on(rows, suns, park.id))
+  }
+}
+
+test "a shadow is carried over thousands of rows" {
+  // A tower of 100 m, under a sun that descends 1 m in 30 rows and moves a column in 1000.
+  low = Sun { columns: 1, rows: 1000, drop: 33_334, minutes: 15 }
+  flat = Row { ..row_of([0, 0, 0, 0, 0], [0, 0, 0, 0, 0]), proposals: [0; 5], parks: [9; 5] }
+  rows = [row_of([0, 0, 0, 0, 0], [100, 0, 0, 0, 0])] + List.filled(3100, flat)
+  all = outputs(rows, [low])
+  expect [400, 600, 1600, 2999, 3000].map(y => all[y].light.lost.find(15)) == [0, 1, 2, 3, none]
+  expect all[3100].passed[0].shares == [Share { proposal: 1, lost: 2999 * 15 }]
 }
 
 test "no proposal is charged for more than it would take alone" (seed: u64) {
