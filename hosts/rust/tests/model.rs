@@ -1,0 +1,217 @@
+//! Sets what the built job writes beside a slow, plain model, which holds the whole map and looks
+//! from a cell toward each sun. This covers what proofs can't: the compiled library's vector loops
+//! and threads, the crossing from Rust, and the job's own adding up of its two sweeps.
+#[path = "../src/solar.rs"]
+mod solar;
+
+use solar::Edge;
+use std::collections::BTreeMap;
+use std::path::{Path, PathBuf};
+use std::{fs, process::Command};
+use stet_shadows::Sun;
+
+/// London at midsummer has 66 suns, on both sides of the map.
+const LATITUDE: f64 = 51.5;
+const DAY: u32 = 172;
+
+struct City {
+    width: usize,
+    existing: Vec<i32>,
+    proposed: Vec<i32>,
+    proposals: Vec<i32>,
+    parks: Vec<i32>,
+    highest: i64,
+    suns: Vec<(Edge, Sun)>,
+}
+
+/// The minutes of one cell, or of several added up.
+#[derive(Default)]
+struct Figures {
+    cells: i64,
+    changed_cells: i64,
+    before: i64,
+    after: i64,
+    lost: i64,
+    gained: i64,
+    shares: BTreeMap<i32, i64>,
+}
+
+fn read(folder: &Path, name: &str) -> Vec<i32> {
+    let bytes = fs::read(folder.join(name)).unwrap();
+    bytes.chunks(4).map(|cell| i32::from_le_bytes(cell.try_into().unwrap())).collect()
+}
+
+impl City {
+    fn read(folder: &Path, width: usize) -> City {
+        let [existing, proposed, proposals, parks] =
+            ["existing.i32", "proposed.i32", "proposals.u32", "parks.u32"].map(|name| read(folder, name));
+        let highest = i64::from(*existing.iter().chain(&proposed).max().unwrap());
+        let suns_from = |edge| solar::suns(LATITUDE, DAY, 1000, edge).into_iter().map(move |sun| (edge, sun));
+        let suns = suns_from(Edge::South).chain(suns_from(Edge::North)).collect();
+        City { width, existing, proposed, proposals, parks, highest, suns }
+    }
+
+    /// Returns the cells between a cell and the sun, nearest first, and how far the ray descends from each.
+    fn line_of_sight(&self, cell: usize, edge: Edge, sun: &Sun) -> Vec<(usize, i64)> {
+        let (width, depth) = (self.width as i64, (self.existing.len() / self.width) as i64);
+        let from_edge = |y| if edge == Edge::North { y } else { depth - 1 - y };
+        let (x, y) = (cell as i64 % width, from_edge(cell as i64 / width));
+
+        // A ray's position counts from just outside the map.
+        let length = sun.columns.abs().max(sun.rows);
+        let column = if sun.columns > 0 { x } else { width - 1 - x };
+        let here = 1 + if sun.columns.abs() <= sun.rows { y } else { column };
+        let nearest = |amount: i64, n: i64| (2 * amount * n + length) / (2 * length);
+
+        let lowest = i64::from(self.existing[cell].min(self.proposed[cell]));
+        let mut cells = Vec::new();
+        for there in (1..here).rev() {
+            let moved = |amount| nearest(amount, here) - nearest(amount, there);
+            let (x, y) = (x - sun.columns.signum() * moved(sun.columns.abs()), y - moved(sun.rows));
+            if !(0..width).contains(&x) || y < 0 || lowest + moved(sun.drop) > self.highest {
+                break;
+            }
+
+            cells.push(((from_edge(y) * width + x) as usize, moved(sun.drop)));
+        }
+
+        cells
+    }
+
+    fn add_cell(&self, cell: usize, figures: &mut Figures) {
+        figures.cells += 1;
+        figures.changed_cells += i64::from(self.existing[cell] != self.proposed[cell]);
+        for (edge, sun) in &self.suns {
+            let line = self.line_of_sight(cell, *edge, sun);
+            let lights = |heights: &[i32]| {
+                line.iter().all(|&(other, descent)| i64::from(heights[other] - heights[cell]) <= descent)
+            };
+
+            let (was_lit, is_lit, minutes) = (lights(&self.existing), lights(&self.proposed), sun.minutes);
+            let minutes_if = |condition| if condition { i64::from(minutes) } else { 0 };
+            figures.before += minutes_if(was_lit);
+            figures.after += minutes_if(is_lit);
+            figures.gained += minutes_if(is_lit && !was_lit);
+            if was_lit && !is_lit {
+                figures.lost += i64::from(minutes);
+                *figures.shares.entry(self.culprit(cell, &line)).or_default() += i64::from(minutes);
+            }
+        }
+    }
+
+    /// The highest shadow over today's surface, and then the nearest. With none, the cell was lowered.
+    fn culprit(&self, cell: usize, line: &[(usize, i64)]) -> i32 {
+        let (mut highest, mut caster) = (i64::from(self.existing[cell]), cell);
+        for &(other, descent) in line {
+            let shadow = i64::from(self.proposed[other]) - descent;
+            if shadow > highest {
+                (highest, caster) = (shadow, other);
+            }
+        }
+
+        self.proposals[caster]
+    }
+
+    fn cells_by_park(&self) -> BTreeMap<i32, Vec<usize>> {
+        let mut cells = BTreeMap::<_, Vec<_>>::new();
+        for (cell, &park) in self.parks.iter().enumerate().filter(|(_, &park)| park != 0) {
+            cells.entry(park).or_default().push(cell);
+        }
+
+        cells
+    }
+
+    fn csv_line(&self, park: i32, cells: &[usize]) -> String {
+        let mut figures = Figures::default();
+        cells.iter().for_each(|&cell| self.add_cell(cell, &mut figures));
+        let Figures { cells, changed_cells, before, after, lost, gained, shares } = figures;
+        let shares: Vec<_> = shares.iter().map(|(proposal, lost)| format!("{proposal}={lost}")).collect();
+        format!("{park},{cells},{changed_cells},{before},{after},{lost},{gained},{}", shares.join(" "))
+    }
+
+    fn check_rasters(&self, folder: &Path, cells: impl Iterator<Item = usize>) {
+        let rasters = ["before.u32", "after.u32", "lost.u32"].map(|name| read(folder, name));
+        for cell in cells {
+            let mut figures = Figures::default();
+            self.add_cell(cell, &mut figures);
+            let written = rasters.each_ref().map(|raster| i64::from(raster[cell]));
+            let (x, y) = (cell % self.width, cell / self.width);
+            assert_eq!(written, [figures.before, figures.after, figures.lost], "column {x} of row {y}");
+        }
+    }
+}
+
+/// Writes a sloping city of blocks. A few have proposals, which build or demolish, and some are on parks.
+fn draw_city(folder: &Path, width: usize, depth: usize, mut seed: u64) {
+    let mut below = |limit: usize| {
+        seed = seed.wrapping_mul(6_364_136_223_846_793_005).wrapping_add(1_442_695_040_888_963_407);
+        (seed >> 33) as usize % limit
+    };
+
+    // Each block is a list of cells, and a height in millimeters.
+    let mut blocks = |count: usize, side: usize, height: usize| -> Vec<(Vec<usize>, i32)> {
+        let block = |_| {
+            let (x, y) = (below(width), below(depth));
+            let (columns, rows) = (x..width.min(x + 1 + below(side)), y..depth.min(y + 1 + below(side)));
+            (rows.flat_map(|y| columns.clone().map(move |x| y * width + x)).collect(), below(height) as i32)
+        };
+
+        (0..count).map(block).collect()
+    };
+
+    let size = width * depth;
+    let ground: Vec<_> = (0..size).map(|cell| (cell % width + 2 * (cell / width)) as i32 - 3000).collect();
+    let (mut existing, mut proposals, mut parks) = (ground.clone(), vec![0; size], vec![0; size]);
+    for (cells, height) in blocks(size / 100, 10, 12_000) {
+        cells.iter().for_each(|&cell| existing[cell] = ground[cell] + height);
+    }
+
+    let mut proposed = existing.clone();
+    for (id, (cells, height)) in (1..).zip(blocks(size / 500, 8, 30_000)) {
+        let height = if id % 3 == 0 { 0 } else { height };
+        cells.iter().for_each(|&cell| (proposed[cell], proposals[cell]) = (ground[cell] + height, id));
+    }
+
+    // The numbers repeat, so that parks come in pieces.
+    for (id, (cells, _)) in (1..=60).cycle().zip(blocks(size / 500, 16, 1)) {
+        cells.iter().for_each(|&cell| parks[cell] = id);
+    }
+
+    fs::create_dir_all(folder).unwrap();
+    let names = ["existing.i32", "proposed.i32", "proposals.u32", "parks.u32"];
+    for (name, cells) in names.iter().zip([existing, proposed, proposals, parks]) {
+        fs::write(folder.join(name), cells.iter().flat_map(|cell| cell.to_le_bytes()).collect::<Vec<_>>())
+            .unwrap();
+    }
+}
+
+fn check_drawn_city(name: &str, width: usize, depth: usize, seed: u64) {
+    let folder = PathBuf::from(env!("CARGO_TARGET_TMPDIR")).join(name);
+    draw_city(&folder, width, depth, seed);
+    let args = [width.to_string(), "1000".into(), LATITUDE.to_string(), DAY.to_string()];
+    let output = Command::new(env!("CARGO_BIN_EXE_shadow_job")).arg(&folder).args(args).output().unwrap();
+    assert!(output.status.success());
+
+    let city = City::read(&folder, width);
+    city.check_rasters(&folder, 0..width * depth);
+    let csv = String::from_utf8(output.stdout).unwrap();
+    assert_eq!(csv.lines().next(), Some("park,cells,changed_cells,before,after,lost,gained,shares"));
+    let lines: Vec<_> = csv.lines().skip(1).collect();
+    let model: Vec<_> =
+        city.cells_by_park().iter().map(|(&park, cells)| city.csv_line(park, cells)).collect();
+    assert_eq!(lines, model);
+
+    // The city has to try every figure: some park has none that's zero, and several shares.
+    assert!(lines.iter().any(|line| !line.contains(",0,") && line.contains(' ')));
+}
+
+#[test]
+fn every_cell_and_park_of_a_wide_city_is_the_models() {
+    // The width is odd, so that the vector loops have cells left over.
+    check_drawn_city("wide", 3001, 40, 1);
+}
+
+#[test]
+fn every_cell_and_park_of_a_long_city_is_the_models() {
+    check_drawn_city("long", 37, 3000, 2);
+}
