@@ -26,3 +26,6 @@ awk -F '[,= ]' '
   }
   END { exit is_wrong || towers < 100 }
 ' "$city/parks.csv"
+
+# Figures can add up and still be wrong, so they're also set beside a model.
+STRIP="$city" cargo test --offline --quiet --release --test model -- --ignored

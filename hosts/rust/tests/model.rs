@@ -7,12 +7,15 @@ mod solar;
 use solar::Edge;
 use std::collections::BTreeMap;
 use std::path::{Path, PathBuf};
-use std::{fs, process::Command};
+use std::{env, fs, process::Command};
 use stet_shadows::Sun;
 
 /// London at midsummer has 66 suns, on both sides of the map.
 const LATITUDE: f64 = 51.5;
 const DAY: u32 = 172;
+
+/// The sample city's streets are one park, of millions of cells.
+const STREETS: i32 = 1;
 
 struct City {
     width: usize,
@@ -214,4 +217,35 @@ fn every_cell_and_park_of_a_wide_city_is_the_models() {
 #[test]
 fn every_cell_and_park_of_a_long_city_is_the_models() {
     check_drawn_city("long", 37, 3000, 2);
+}
+
+/// The model is too slow for all ten million cells, so it takes a sample of them and of the parks.
+#[test]
+#[ignore = "test/hosts.sh runs the job on the strip, and then this"]
+fn the_sample_strip_is_the_models() {
+    let folder = PathBuf::from(env::var_os("STRIP").unwrap());
+    let city = City::read(&folder, 20_000);
+    let size = city.existing.len();
+    let edges = (0..size).step_by(city.width).flat_map(|first| [first, first + city.width - 1]);
+    city.check_rasters(&folder, (0..size).step_by(1009).chain(edges));
+
+    // Every park has a line, which counts its cells and adds up their minutes in the rasters.
+    let csv = fs::read_to_string(folder.join("parks.csv")).unwrap();
+    let (lines, parks): (Vec<_>, _) = (csv.lines().skip(1).collect(), city.cells_by_park());
+    assert_eq!(lines.len(), parks.len());
+    let rasters = ["before.u32", "after.u32", "lost.u32"].map(|name| read(&folder, name));
+    let mut shared = Vec::new();
+    for (line, (&park, cells)) in lines.iter().zip(&parks) {
+        let total = |raster: &Vec<i32>| cells.iter().map(|&cell| i64::from(raster[cell])).sum::<i64>();
+        let [before, after, lost] = rasters.each_ref().map(total);
+        assert!(line.starts_with(&format!("{park},{},0,{before},{after},{lost},0,", cells.len())), "{line}");
+        if park != STREETS && line.contains(' ') {
+            shared.push((line, park, cells));
+        }
+    }
+
+    // Of the parks that several towers shade, the model works out the first and the last in full.
+    for (line, park, cells) in [shared[0], shared[shared.len() - 1]] {
+        assert_eq!(*line, city.csv_line(park, cells));
+    }
 }
