@@ -298,6 +298,17 @@ test "a sweep that stops short names the parks that it never reported" {
   expect mapper.finish() fails Unfinished { parks: [2] }
 }
 
+test "each error says what's wrong, and where" {
+  expect "{SetupError.more_than_a_year}" == "the suns' minutes add up to more than a year"
+  expect "{SetupError.duplicate_park(park: 3)}" == "park 3 is listed twice"
+  expect "{RowError.wrong_width(expected: 8)}" == "each of a row's lists needs 8 items"
+  expect "{RowError.change_without_proposal(column: 2)}"
+    == "column 2 changes height, but has no proposal"
+  expect "{RowError.stray_park(column: 2, park: 9)}"
+    == "column 2 has park 9, which wasn't listed or is past its last row"
+  expect "{Unfinished { parks: [2, 5] }}" == "the rows ended before the last row of parks [2, 5]"
+}
+
 test "each park's report is the model's, and its shares add up" (seed: u64) {
   var rng = random.new(seed)
   (rows, suns) = (random_city(edit rng), random_suns(edit rng))
