@@ -160,9 +160,7 @@ pub fn Ledger.close_row(
     }
 
     prove ending.count_of(park) == 1
-    prove ending == ending[..i] + [park] + ending[i + 1..]
     prove not ending[..i].has(park)
-    prove @accounts.has(park)
     account = @accounts.swap_remove(park) else panic("a park ends in only one row")
     reports.push(account.report(park))
   }

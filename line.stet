@@ -115,33 +115,12 @@ spec fn nearest_block(rows: [Row], city: City, sun: Sun, x: Int, level: Int) -> 
   )
 }
 
-// The next cell toward the sun is on the same ray.
-proof fn hits_carry_over(
-  rows: [Row],
-  city: City,
-  sun: Sun,
-  x: Int,
-  level: Int,
-  width: Int,
-  distance: Int,
-) {
-  require rules.is_map(rows, width), is_on_map(rows, x), distance > 0
-
-  spec next_rows = sunward_rows(rows, sun, x)
-  spec next = sunward_column(rows, sun, x)
-  claim rules.is_map(next_rows, width)
-  claim is_hit(rows, city, sun, x, level, distance)
-    == (is_on_map(next_rows, next)
-      and is_hit(next_rows, city, sun, next, level + rise(rows, sun, x), distance - 1))
-}
-
 proof fn a_block_is_hit(rows: [Row], city: City, sun: Sun, x: Int, level: Int, width: Int) {
   require rules.is_map(rows, width), is_blocked(rows, city, sun, x, level)
   decreases (rows.size, max(step_into(rows, sun, x) + 1, 0))
   claim is_hit(rows, city, sun, x, level, nearest_block(rows, city, sun, x, level))
 
   if height(rows, city, x) <= level {
-    hits_carry_over(rows, city, sun, x, level, width, nearest_block(rows, city, sun, x, level))
     a_block_is_hit(
       sunward_rows(rows, sun, x),
       city,
@@ -167,7 +146,6 @@ proof fn a_hit_blocks(
   claim if is_hit(rows, city, sun, x, level, distance) { is_blocked(rows, city, sun, x, level) }
 
   if distance > 0 and is_hit(rows, city, sun, x, level, distance) {
-    hits_carry_over(rows, city, sun, x, level, width, distance)
     a_hit_blocks(
       sunward_rows(rows, sun, x),
       city,

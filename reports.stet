@@ -114,7 +114,6 @@ proof fn parks_gain_nothing(rows: [Row], suns: [Sun], park: ParkId) {
 
   if rows.last() is some(row) {
     parks_balance(rows[..rows.size - 1], suns, park)
-    rows_balance(rows, suns, park, row.parks.size)
     parks_gain_nothing(rows[..rows.size - 1], suns, park)
     rows_gain_nothing(rows, suns, park, row.parks.size)
   }
@@ -128,7 +127,6 @@ proof fn rows_gain_nothing(rows: [Row], suns: [Sun], park: ParkId, end: Int) {
   }
 
   if end > 0 {
-    rows_balance(rows, suns, park, end - 1)
     rows_gain_nothing(rows, suns, park, end - 1)
     if height(rows, :existing, end - 1) == height(rows, :proposed, end - 1) {
       prove every sun in suns { rules.gain_of(rows, sun, end - 1) == 0 } by {
@@ -162,7 +160,6 @@ proof fn park_charges_are_deserved(
     park_charges_are_deserved(rows[..rows.size - 1], suns, park, proposal, width)
   } else {
     row_charges_are_deserved(rows, suns, park, proposal, width, width)
-    prove harms_in_row(rows[..(rows.size - 1) + 1], suns, park, proposal, width)
   }
 }
 

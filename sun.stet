@@ -131,6 +131,8 @@ pub proof fn a_ray_keeps_its_course(sun: Sun, n: Int, count: Int) {
   claim is_near(sun.diagonals(n, count), count * amount, length)
 
   diagonals_add_up(sun, n, count)
+
+  // Only the two ends are rounded, each by at most a half.
   distances_are_near(amount, n + 1, count, length)
 }
 
@@ -148,7 +150,6 @@ pub proof fn a_ray_keeps_its_slope(sun: Sun, n: Int, count: Int) {
   }
 
   falls_add_up(sun, n, count)
-  if length > 0 { distances_are_near(sun.drop, n + 1, count, length) }
 }
 
 proof fn diagonals_add_up(sun: Sun, n: Int, count: Int) {
@@ -161,10 +162,7 @@ proof fn diagonals_add_up(sun: Sun, n: Int, count: Int) {
   claim sun.diagonals(n, count)
     == distance(amount, n + 1, length) - distance(amount, n + 1 - count, length)
 
-  if count > 0 {
-    distances_are_near(amount, n + 1, 1, length)
-    diagonals_add_up(sun, n - 1, count - 1)
-  }
+  if count > 0 { diagonals_add_up(sun, n - 1, count - 1) }
 }
 
 proof fn falls_add_up(sun: Sun, n: Int, count: Int) {
