@@ -3,7 +3,7 @@
 
 import ./account { Report, Share }
 import ./row { ParkId, Row, no_proposal }
-import ./rules { cell_total, has_a_part, height, is_lost, is_map, park_total, row_total }
+import ./rules { has_a_part, height, is_lost, is_map, park_total, row_total }
 import ./sun { Sun }
 
 // A park can't lose more than it has, or have more than all the suns give its cells.
