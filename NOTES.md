@@ -12,13 +12,14 @@
 
 ## Rules that must always hold
 1. A cell gets a sun's minutes exactly when nothing between it and that sun is in the way, however
-   many rows back that is.
+   many rows back that is. Its ray stays within a cell and a millimeter of the true line.
 2. Raising a building never adds sunlight to an unchanged cell.
 3. Ground already in shade is never counted as a new loss.
 4. Each park's attributed losses add up exactly to its total, with overlapping shadows counted once.
-5. A proposal is never charged for a loss that it had no part in.
-6. Each park is reported once, with its last row, and none of its cells is left out.
-7. A row that's refused changes nothing.
+5. A proposal is never charged for a loss that it had no part in. A report lists each proposal
+   that's charged once, and no other.
+6. Each park is reported once, with its last row, and none of its cells is left out of any figure.
+7. A row that's refused changes nothing, and a valid row is never refused.
 
 ## Other rules
 - A ray that just grazes a surface lights it.

@@ -45,22 +45,47 @@ A map of 20,000 by 20,000 cells (6.4 GB of input) under 48 suns took 60 s on fou
 memory. The library keeps 12 to 17 bytes for each column and sun, and an account for each park.
 
 ## What's proved
-For any map, suns and parks, in every call to the library that returns:
+For any map, suns and parks:
 - A cell gets a sun's minutes exactly when no cell on its ray is in the way, however many rows back.
-- Raising buildings never adds sunlight to an unchanged cell.
+- A ray follows the true line to the sun, at any length. If a cell is shaded, then a cell that's less
+  than a cell from that line stands above it. If it's lit, then at each step toward the sun there's
+  such a cell that's outside the map, or less than a millimeter above the line.
+- Raising buildings never adds sunlight to an unchanged cell. If nothing is lowered, a park that isn't
+  built on gains nothing.
 - A minute is lost only if the cell is lit today, so ground already in shade is never a new loss.
-- A park's `before`, `after` and `lost` are the sums over all its cells. Each lost minute of a cell goes
-  to one proposal, and the shares add up exactly to `lost`.
-- A proposal is only charged if it builds into the ray that lit the cell, or lowers the cell itself.
+- A park's `cells`, `changed_cells`, `before`, `after`, `lost` and `gained` are the sums over all its
+  cells. `after` is `before - lost + gained`, and `lost` is never more than `before`.
+- Each lost minute of a cell goes to one proposal, and the shares add up exactly to `lost`. A report
+  lists each proposal that's charged anything once, in the order of their numbers, and no other.
+- A proposal is only charged if it builds into the ray that lit one of the park's cells, or lowers
+  that cell itself. Nothing is charged to proposal 0.
 - Each park is reported once, with its last row, and `finish` fails exactly if one is still to come.
+- `new` fails exactly if the suns add up to more than a leap year, or a park is listed twice.
 - A row whose heights are in range is refused exactly if it has the wrong width, a changed height with
   no proposal, or a park that's unlisted or passed. A refused row changes nothing.
+- No call panics, except at the check for overflow that's described below.
 
-rules.stet defines these terms, and the claims are on the calls in shadows.stet.
+The claims are on the calls in shadows.stet, and rules.stet defines their terms. line.stet ties those
+to the true line, and reports.stet says what follows for a report.
 
-**Only tested:** that a ray's cells follow the straight line to the sun; a report's `gained`, `cells`
-and `changed_cells`; the order of reports and shares; what an error says; and all the Rust code. The
-library's tests compare it with a model that looks from each cell toward each sun.
+**Where the proofs stop.** Where the true line runs between two cells, they allow the ray to take
+either. They're about the Stet source, and say nothing of time or of running out of memory. The speed
+and memory above were measured by hand.
 
-**Checked at run time:** the range of each number as it comes in, and that a park's totals fit in 64
-bits, which they do for any park of under 17 trillion cells.
+**Only tested:**
+- Which of those two cells a ray takes, and the order of the parks that end in the same row.
+- Which error a refused call gives, and what it says.
+- That if nothing is lowered, no proposal is charged for more than it would take alone.
+- The compiled crate, and all the Rust code, including where the sun is and adding up two sweeps.
+
+The tests compare with models that look from each cell toward each sun:
+
+| Map | Suns | What's compared |
+|-|-|-|
+| Drawn, up to 11 by 9 | up to 4 | Every cell and report |
+| Drawn, up to 4,000 by 23, with few proposals | 24 to 71 | Every report, and a few cells of each row |
+| 3,001 by 40 and 37 by 3,000, through the job | 66 | Every cell and line of the CSV |
+| The sample city, 20,000 by 500, through the job | 66 | 11,000 cells and two parks. Every park's totals are checked against the rasters |
+
+**Checked at run time:** the range of each number as it comes in, and that a park's totals and the
+count of rows don't overflow. That would take a park of 17 trillion cells, or 2^56 rows.
