@@ -1,7 +1,7 @@
 //! Checks what runs of the built job leave in their folder.
-use std::fs;
 use std::path::{Path, PathBuf};
 use std::process::{Child, Command, Stdio};
+use std::{fs, thread, time::Instant};
 
 const WIDTH: usize = 500;
 const ROWS: usize = 400;
@@ -67,4 +67,25 @@ fn two_days_that_are_run_at_once_arent_added_together() {
     let jobs = [start(&folder, SUMMER), start(&folder, WINTER)];
     assert_eq!(jobs.map(finish), [summer.csv, winter.csv]);
     assert!([summer.rasters, winter.rasters].contains(&rasters(&folder)), "the rasters are neither day's");
+}
+
+#[test]
+fn however_runs_overlap_each_prints_its_own_figures_and_the_rasters_are_one_runs() {
+    let (folder, days) = (map("overlaps"), [SUMMER, WINTER, 80]);
+    let clock = Instant::now();
+    let alone = days.map(|day| study(&folder, day));
+    let one_run = clock.elapsed() / 3;
+
+    // Every list of three days, with repeats. The runs start from none to four fifths of a run apart.
+    for case in 0..27 {
+        let (picks, gap) = ([case % 3, case / 3 % 3, case / 9], one_run * (case % 5) as u32 / 5);
+        let jobs = picks.map(|pick| {
+            thread::sleep(gap);
+            start(&folder, days[pick])
+        });
+
+        assert_eq!(jobs.map(finish), picks.map(|pick| alone[pick].csv.clone()));
+        let left = rasters(&folder);
+        assert!(picks.iter().any(|&pick| alone[pick].rasters == left), "case {case} left no run's rasters");
+    }
 }
