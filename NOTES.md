@@ -31,3 +31,5 @@
 - Heights are within 500 km of zero, so that they fit the 32-bit loops. There's no value for "no data".
 - One sweep's suns add up to at most a leap year of minutes.
 - The sample job takes a sun for every 15 minutes of solar time, from sunrise to sunset.
+- Runs of the job in one folder take turns, by locking shadow_job.lock, which stays there. Each prints
+  its own CSV, and the rasters are those of the last to finish.

@@ -1,7 +1,9 @@
 //! Streams a city's rasters through the library for one day, and prints what each park loses as CSV.
+mod outputs;
 mod raster;
 mod solar;
 
+use outputs::Outputs;
 use raster::Raster;
 use solar::Edge;
 use std::collections::BTreeMap;
@@ -65,9 +67,7 @@ fn run(args: &[String]) -> Result<()> {
         return Err("the four rasters aren't the same size".into());
     }
 
-    let create = |name| Raster::create(&Path::new(folder).join(name), width, rows);
-    let (mut before, mut after, mut lost) =
-        (create("before.u32")?, create("after.u32")?, create("lost.u32")?);
+    let mut outputs = Outputs::create(Path::new(folder), width, rows)?;
     let mut totals = BTreeMap::<u32, Totals>::new();
 
     // A summer sun shines from both sides in one day. Each side gets a sweep, and their minutes add up.
@@ -89,9 +89,7 @@ fn run(args: &[String]) -> Result<()> {
             };
 
             let output = mapper.push(&row).map_err(|error| format!("row {y}: {error}"))?;
-            before.add(y, &output.light.before)?;
-            after.add(y, &output.light.after)?;
-            lost.add(y, &output.light.lost)?;
+            outputs.add(y, &output.light)?;
             for report in &output.passed {
                 totals.entry(report.park).or_default().add(report);
             }
@@ -100,6 +98,8 @@ fn run(args: &[String]) -> Result<()> {
         mapper.finish()?;
     }
 
+    // The next run shouldn't have to wait for whoever reads the CSV.
+    drop(outputs);
     Ok(print(&totals)?)
 }
 

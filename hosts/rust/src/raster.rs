@@ -45,6 +45,6 @@ impl Raster {
     }
 }
 
-fn named(path: &Path, error: io::Error) -> io::Error {
+pub fn named(path: &Path, error: io::Error) -> io::Error {
     io::Error::new(error.kind(), format!("{}: {error}", path.display()))
 }
