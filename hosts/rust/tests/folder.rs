@@ -89,3 +89,21 @@ fn however_runs_overlap_each_prints_its_own_figures_and_the_rasters_are_one_runs
         assert!(picks.iter().any(|&pick| alone[pick].rasters == left), "case {case} left no run's rasters");
     }
 }
+
+/// Changes one cell of an input.
+fn set_cell(folder: &Path, name: &str, cell: usize, value: i32) {
+    let mut bytes = fs::read(folder.join(name)).unwrap();
+    bytes[4 * cell..][..4].copy_from_slice(&value.to_le_bytes());
+    fs::write(folder.join(name), bytes).unwrap();
+}
+
+#[test]
+fn a_refused_map_leaves_the_last_results() {
+    let folder = map("refused");
+    let earlier = study(&folder, SUMMER);
+
+    set_cell(&folder, "proposed.i32", WIDTH * ROWS / 2, 5000);
+    let output = start(&folder, SUMMER).wait_with_output().unwrap();
+    assert_eq!(output.stderr, b"row 200: column 0 changes height, but has no proposal\n");
+    assert!(rasters(&folder) == earlier.rasters, "the last results are gone");
+}
