@@ -1,4 +1,5 @@
 //! Checks what runs of the built job leave in their folder.
+use std::collections::BTreeMap;
 use std::path::{Path, PathBuf};
 use std::process::{Child, Command, Stdio};
 use std::{fs, thread, time::Instant};
@@ -106,4 +107,71 @@ fn a_refused_map_leaves_the_last_results() {
     let output = start(&folder, SUMMER).wait_with_output().unwrap();
     assert_eq!(output.stderr, b"row 200: column 0 changes height, but has no proposal\n");
     assert!(rasters(&folder) == earlier.rasters, "the last results are gone");
+}
+
+fn files(folder: &Path) -> BTreeMap<PathBuf, Vec<u8>> {
+    let paths = fs::read_dir(folder).unwrap().map(|entry| entry.unwrap().path());
+    paths.map(|path| (path.clone(), fs::read(path).unwrap())).collect()
+}
+
+#[test]
+fn wherever_a_map_is_refused_the_folder_stays_as_it_was() {
+    // A height that changes without a proposal, and one that's out of range.
+    for height in [5000, i32::MIN] {
+        for cell in [1, WIDTH * ROWS / 3, WIDTH * ROWS - 1] {
+            for has_results in [false, true] {
+                let folder = map("refused_anywhere");
+                study(&folder, WINTER);
+                if !has_results {
+                    OUTPUTS.iter().for_each(|name| fs::remove_file(folder.join(name)).unwrap());
+                }
+
+                set_cell(&folder, "proposed.i32", cell, height);
+                let earlier = files(&folder);
+                assert_eq!(start(&folder, SUMMER).wait().unwrap().code(), Some(1));
+                assert!(files(&folder) == earlier, "{height} in cell {cell} changed the folder");
+            }
+        }
+    }
+}
+
+#[test]
+fn whenever_a_run_is_killed_the_rasters_are_whole_and_one_runs() {
+    let folder = map("killed");
+    let clock = Instant::now();
+    let summer = study(&folder, SUMMER);
+    let one_run = clock.elapsed();
+    let (winter, clean) = (study(&folder, WINTER), files(&folder));
+
+    for twentieths in 0..=22 {
+        let mut job = start(&folder, SUMMER);
+        thread::sleep(one_run * twentieths / 20);
+        job.kill().unwrap();
+        job.wait().unwrap();
+
+        // Three files can't be replaced at once. So some may be missing, if all the new ones are ready.
+        let (left, all) = (rasters(&folder), files(&folder));
+        let is_from = |study: &Study| left.iter().zip(&study.rasters).all(|(a, b)| a.is_none() || a == b);
+        let is_ready = summer.rasters.iter().flatten().all(|new| all.values().any(|file| file == new));
+        assert!(is_from(&winter) || is_from(&summer), "a kill at {twentieths}/20 left no run's rasters");
+        assert!(left == winter.rasters || is_ready, "a kill at {twentieths}/20 lost the last results");
+
+        study(&folder, WINTER);
+        assert!(files(&folder) == clean, "the next run didn't clear up after a kill at {twentieths}/20");
+    }
+}
+
+#[test]
+fn a_run_changes_no_file_that_its_rasters_are_linked_to() {
+    // As in a study that was copied by `cp -al`, to try another day without copying the map.
+    let (original, copy) = (map("original"), map("linked_copy"));
+    let summer = study(&original, SUMMER);
+    study(&original, WINTER);
+    let earlier = files(&original);
+    for name in OUTPUTS {
+        fs::hard_link(original.join(name), copy.join(name)).unwrap();
+    }
+
+    assert!(study(&copy, SUMMER).rasters == summer.rasters);
+    assert!(files(&original) == earlier, "the original study changed");
 }
