@@ -33,3 +33,7 @@
 - The sample job takes a sun for every 15 minutes of solar time, from sunrise to sunset.
 - Runs of the job in one folder take turns, by locking shadow_job.lock, which stays there. Each prints
   its own CSV, and the rasters are those of the last to finish.
+- The job replaces its three rasters only once it has swept the whole map, so it needs disk space for
+  both sets. A link in a raster's place is replaced, and not written through.
+- A run that's killed may leave `.partial` files, which the next run removes. If it's killed just as
+  it replaces the rasters, some may be missing, but those that are there are whole and from one run.

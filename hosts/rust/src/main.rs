@@ -98,8 +98,8 @@ fn run(args: &[String]) -> Result<()> {
         mapper.finish()?;
     }
 
-    // The next run shouldn't have to wait for whoever reads the CSV.
-    drop(outputs);
+    // This comes first, so that neither the rasters nor the next run wait for whoever reads the CSV.
+    outputs.publish()?;
     Ok(print(&totals)?)
 }
 

@@ -20,9 +20,9 @@ impl Raster {
         Ok(Raster { file, row_bytes, rows: size / row_bytes })
     }
 
-    /// Makes a raster of zeros, in place of any that's there.
+    /// Makes a raster of zeros. It fails rather than overwrite a file.
     pub fn create(path: &Path, width: u32, rows: u64) -> io::Result<Raster> {
-        let file = OpenOptions::new().read(true).write(true).create(true).truncate(true).open(path);
+        let file = OpenOptions::new().read(true).write(true).create_new(true).open(path);
         let (file, row_bytes) = (file.map_err(|error| named(path, error))?, 4 * u64::from(width));
         file.set_len(rows * row_bytes)?;
         Ok(Raster { file, row_bytes, rows })
@@ -42,6 +42,11 @@ impl Raster {
             cells.iter().zip(amounts).map(|(cell, more)| (cell + more).to_le_bytes()).collect();
         self.file.seek(SeekFrom::Start(y * self.row_bytes))?;
         self.file.write_all(sums.as_flattened())
+    }
+
+    /// Waits until it's on the disk, which may only now turn out to be full.
+    pub fn sync(&self) -> io::Result<()> {
+        self.file.sync_all()
     }
 }
 
