@@ -169,6 +169,14 @@ test "a sweep covers at most a year" {
   expect Mapper(1, [year, Sun { ..noon, minutes: 1 }], []) fails :more_than_a_year
 }
 
+// The claims take these limits from the code, so they'd hold for any.
+test "the limits are a leap year, and 500 km either side of zero" {
+  expect max_minutes == 366 * 24 * 60
+  side = each(-1, 1)
+  expect Height.of(side * 500_000_000) is not none
+  expect Height.of(side * 500_000_001) is none
+}
+
 test "there may be no suns, or no columns" {
   expect sweep([row_of([1], [2])], []) == [Light.dark(1)]
   expect sweep([row_of([], []), row_of([], [])], [Sun { ..noon, columns: each(-2, -1, 1, 2) }])
