@@ -61,6 +61,13 @@ test "a sideways ray doesn't slip past a thin wall" {
   expect shade(light(40, 1, 40_000), picture) == [".9###", ".9###", ".9###"]
 }
 
+test "a diagonal wall that's drawn solid stops every ray" {
+  sun = light(each(0..5), each(1..5), 100)
+  expect shade(sun, ["...99", "..99.", ".99..", "99...", "9...."])
+    .map(line => line.cut_last('9').1 else line)
+    .all(behind => not behind.has('.'))
+}
+
 // Takes the cells along one ray, each as its two heights in meters and its proposal, and returns
 // who takes the sun from each. The ray descends a meter a cell, and is tried down a column and
 // along a row.
