@@ -4,14 +4,23 @@
 - **Who pays where new shadows overlap?** The spec only says that the loss counts once. Each minute
   goes to the proposal whose shadow stands highest over the cell, and in a tie to the nearer one.
   So dropping a proposal may give back less than its share, if another's shadow lies under its own.
-  To see what one proposal takes alone, run it alone.
+  To see what one proposal takes alone, run it alone. Of two equal towers, one behind the other, the
+  nearer can be charged everything and the other nothing, though alone it would take 78% as much.
+  The alternative is to split each minute among all who block it, which needs more than one front.
 - **Is building on a park a loss of sunlight?** A height map can't tell a roof from a new mound, so
   a changed cell is measured at its new surface. A park's report counts its changed cells, so that
-  this isn't missed.
+  this isn't missed. But a tower that covers a whole park reports nothing lost, and its roof's
+  sunlight as gained. The alternative is to count a raised park cell as losing all its minutes.
 - **Does sunlight that a demolition gives back offset a loss?** It doesn't. It's reported apart.
+- **Should cells that touch only at a corner stop a ray?** They don't. Behind a diagonal wall that's
+  one cell thick, a London day's loss came out about a fifth too low, and a 45° sun's half, with no
+  warning. The alternative is to block a diagonal step that has a high cell on both sides.
+- **Is a slope smooth, or a flight of steps?** Each cell is flat, so a bare hillside shades itself a
+  little from a low sun. In London, the slopes that were tried got up to 6% too little sun at 1 in 5,
+  and 11% at 3 in 5. The alternative is to interpolate heights, which would blur the edges of buildings.
 
 ## Rules that must always hold
-1. A cell gets a sun's minutes exactly when nothing between it and that sun is in the way, however
+1. A cell gets a sun's minutes exactly when no cell on its ray to that sun is in the way, however
    many rows back that is. Its ray stays within a cell and a millimeter of the true line.
 2. Raising a building never adds sunlight to an unchanged cell.
 3. Ground already in shade is never counted as a new loss.

@@ -25,6 +25,7 @@ Build the crate, and add `stet_shadows = { path = "…/dist/rust" }` to your dep
   add the results.
 - **Rays follow the grid.** They stay within a cell and a millimeter of the true line, however long
   the shadow. One can pass between two cells that touch only at a corner, so draw thin diagonal walls solid.
+  Each cell is flat, so a steep slope casts a little shade on itself.
 - **Nothing outside the map casts a shadow,** so include a margin around what you measure.
 - **Overlapping shadows** are charged to the proposal whose shadow is highest. NOTES.md has this and
   the other choices that a planner should know about.
@@ -39,7 +40,8 @@ figures as CSV, in cell-minutes. From that folder:
 The job's arguments are a folder, the map's width in cells, a cell's side in millimeters, the latitude
 and the day of the year. It reads existing.i32, proposed.i32, proposals.u32 and parks.u32, and writes
 before.u32, after.u32 and lost.u32 beside them. All are raw little-endian numbers, row by row from the
-northwest corner.
+northwest corner. A run that fails partway leaves the last results, and runs in one folder take turns.
+The job needs Rust 1.89 or later.
 
 A map of 20,000 by 20,000 cells (6.4 GB of input) under 48 suns took 60 s on four cores, and 23 MB of
 memory. The library keeps 12 to 17 bytes for each column and sun, and an account for each park.
@@ -60,7 +62,8 @@ For any map, suns and parks:
 - A proposal is only charged if it builds into the ray that lit one of the park's cells, or lowers
   that cell itself. Nothing is charged to proposal 0.
 - Each park is reported once, with its last row, and `finish` fails exactly if one is still to come.
-- `new` fails exactly if the suns add up to more than a leap year, or a park is listed twice.
+- Given numbers that are in range, `new` fails exactly if the suns add up to more than a leap year, or
+  a park is listed twice.
 - A row whose heights are in range is refused exactly if it has the wrong width, a changed height with
   no proposal, or a park that's unlisted or passed. A refused row changes nothing.
 - No call panics, except at the check for overflow that's described below.
@@ -75,8 +78,10 @@ and memory above were measured by hand.
 **Only tested:**
 - Which of those two cells a ray takes, and the order of the parks that end in the same row.
 - Which error a refused call gives, and what it says.
+- That the limits are a leap year and 500 km. The claims take them from the code.
 - That if nothing is lowered, no proposal is charged for more than it would take alone.
-- The compiled crate, and all the Rust code, including where the sun is and adding up two sweeps.
+- The compiled crate, and all the Rust code, including where the sun is, adding up two sweeps, and
+  what's left in the folder when runs overlap, fail or are killed.
 
 The tests compare with models that look from each cell toward each sun:
 
