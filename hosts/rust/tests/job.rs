@@ -4,22 +4,26 @@ use std::{fs, process::Command};
 
 const SIDE: usize = 41;
 
+/// Writes a flat, square map. `cell` gives each cell's proposed height, proposal and park.
+fn flat_map(name: &str, side: usize, cell: impl Fn(usize, usize) -> [u32; 3]) -> PathBuf {
+    let folder = PathBuf::from(env!("CARGO_TARGET_TMPDIR")).join(name);
+    fs::create_dir_all(&folder).unwrap();
+    fs::write(folder.join("existing.i32"), vec![0; 4 * side * side]).unwrap();
+    for (layer, name) in ["proposed.i32", "proposals.u32", "parks.u32"].iter().enumerate() {
+        let bytes = (0..side * side).flat_map(|i| cell(i % side, i / side)[layer].to_le_bytes());
+        fs::write(folder.join(name), bytes.collect::<Vec<_>>()).unwrap();
+    }
+
+    folder
+}
+
 /// A flat map of 1 m cells, with a 10 m tower proposed in its middle, between park 1 to the north and
 /// park 2 to the south.
 fn tower_map(name: &str) -> PathBuf {
-    let folder = PathBuf::from(env!("CARGO_TARGET_TMPDIR")).join(name);
-    fs::create_dir_all(&folder).unwrap();
-    let write = |name, cell: &dyn Fn(usize, usize) -> u32| {
-        let bytes: Vec<u8> = (0..SIDE * SIDE).flat_map(|i| cell(i % SIDE, i / SIDE).to_le_bytes()).collect();
-        fs::write(folder.join(name), bytes).unwrap();
-    };
-
-    let is_tower = |x, y| (19..22).contains(&x) && (19..22).contains(&y);
-    write("existing.i32", &|_, _| 0);
-    write("proposed.i32", &|x, y| 10_000 * u32::from(is_tower(x, y)));
-    write("proposals.u32", &|x, y| 7 * u32::from(is_tower(x, y)));
-    write("parks.u32", &|_, y| u32::from(y < 19) + 2 * u32::from(y > 21));
-    folder
+    flat_map(name, SIDE, |x, y| {
+        let tower = u32::from((19..22).contains(&x) && (19..22).contains(&y));
+        [10_000 * tower, 7 * tower, u32::from(y < 19) + 2 * u32::from(y > 21)]
+    })
 }
 
 fn run(folder: &Path, args: &str) -> Result<String, String> {
@@ -81,6 +85,26 @@ fn an_equinox_shadow_at_45_degrees_reaches_as_far_north_as_the_tower_is_high() {
     let lost = cells(&folder, "lost.u32");
     let rows_north = (0..19).filter(|y| lost[y * SIDE + 20] > 0).count();
     assert_eq!(rows_north, 10); // 10 m is 10.5 cells.
+}
+
+#[test]
+fn a_tower_that_covers_a_park_takes_all_its_sunlight() {
+    let is_park = |x, y| (20..80).contains(&x) && (20..80).contains(&y);
+    let folder = flat_map("built_over", 100, |x, y| if is_park(x, y) { [60_000, 7, 1] } else { [0; 3] });
+
+    // Day 172 takes both sweeps.
+    for (day, daylight, line) in [
+        (80, 720, "1,3600,3600,2592000,0,2592000,0,7=2592000"),
+        (172, 990, "1,3600,3600,3564000,0,3564000,0,7=3564000"),
+    ] {
+        let csv = run(&folder, &format!("100 1000 51.5 {day}")).unwrap();
+        assert_eq!(csv.lines().skip(1).collect::<Vec<_>>(), [line]);
+
+        let rasters = ["before.u32", "after.u32", "lost.u32"].map(|name| cells(&folder, name));
+        for cell in (0..100 * 100).filter(|cell| is_park(cell % 100, cell / 100)) {
+            assert_eq!(rasters.each_ref().map(|raster| raster[cell]), [daylight, 0, daylight]);
+        }
+    }
 }
 
 #[test]
