@@ -39,7 +39,13 @@ fn was_lit(rows: [Row], sun: Sun, x: Int, y: Int) -> Bool {
   })
 }
 
+fn is_built_over(row: Row, x: Int) -> Bool {
+  row.parks[x] != 0 and row.proposed[x] > row.existing[x]
+}
+
 fn is_lit(rows: [Row], sun: Sun, x: Int, y: Int) -> Bool {
+  if is_built_over(rows[y], x) { return false }
+
   line_of_sight(sun, rows[y].proposed.size, x, y).all(cell => {
     rows[cell.y].proposed[cell.x] - cell.descent <= rows[y].proposed[x]
   })
@@ -67,7 +73,10 @@ fn minutes(suns: [Sun]) -> u32 { u32(suns.sum(sun => Int(sun.minutes))) }
 
 // Of the cells that would block the sun from today's surface, finds the one whose shadow is
 // highest, and then nearest. If there's none, the cell only loses the sun because it's lowered.
+// A cell that's built over answers for itself.
 fn culprit(rows: [Row], sun: Sun, x: Int, y: Int) -> ProposalId {
+  if is_built_over(rows[y], x) { return rows[y].proposals[x] }
+
   var highest = Int(rows[y].existing[x]), proposal = rows[y].proposals[x]
   for cell in line_of_sight(sun, rows[y].existing.size, x, y) {
     shadow = rows[cell.y].proposed[cell.x] - cell.descent

@@ -2,8 +2,8 @@
 // `is_right`, and these follow from that, so they'd show a mistake in how it's defined.
 
 import ./account { Report, Share }
-import ./row { ParkId, Row, no_proposal }
-import ./rules { has_a_part, height, is_lost, is_map, park_total, row_total }
+import ./row { ParkId, ProposalId, Row, no_park, no_proposal }
+import ./rules { cell_total, has_a_part, height, is_lost, is_map, park_total, row_total }
 import ./sun { Sun }
 
 // A park can't lose more than it has, or have more than all the suns give its cells.
@@ -17,12 +17,29 @@ pub proof fn the_figures_balance(report: Report, rows: [Row], suns: [Sun]) {
   parks_balance(rows, suns, report.park)
 }
 
-// If nothing is lowered, and nothing is built on the park, then it gains no sunlight.
+// If nothing is lowered, a park gains no sunlight, whether or not it's built on.
 pub proof fn building_gives_a_park_nothing(report: Report, rows: [Row], suns: [Sun]) {
-  require report.is_right(rows, suns), rules.is_raised(rows, :existing, rows, :proposed)
-  claim if report.changed_cells == 0 { report.gained == 0 }
+  require report.is_right(rows, suns), report.park != no_park
+  require rules.is_raised(rows, :existing, rows, :proposed)
+  claim report.gained == 0
 
   parks_gain_nothing(rows, suns, report.park)
+}
+
+// A park's cell that rises loses all the sunlight that it has today, and no more, to its own
+// proposal. A report's figures and shares are the sums of these totals.
+pub proof fn building_on_a_cell_takes_its_sunlight(rows: [Row], row: Row, suns: [Sun], x: Size) {
+  require rows.last() == row, rules.is_well_formed(row, row.parks.size), x < row.parks.size
+  require row.parks[x] != no_park, row.proposed[x] > row.existing[x]
+
+  spec today = cell_total(rows, suns, :before, x)
+
+  claim cell_total(rows, suns, :after, x) == 0 and cell_total(rows, suns, :gained, x) == 0
+  claim cell_total(rows, suns, :lost, x) == today
+  claim every proposal: ProposalId {
+    cell_total(rows, suns, :charged_to(proposal), x)
+      == if proposal == row.proposals[x] { today } else { 0 }
+  }
 }
 
 // A report only names real proposals, and each has a part in taking some sun from a cell of the
@@ -106,25 +123,20 @@ proof fn rows_balance(rows: [Row], suns: [Sun], park: ParkId, end: Int) {
 }
 
 proof fn parks_gain_nothing(rows: [Row], suns: [Sun], park: ParkId) {
-  require rules.is_raised(rows, :existing, rows, :proposed)
+  require rules.is_raised(rows, :existing, rows, :proposed), park != no_park
   decreases rows.size
-  claim if park_total(rows, suns, park, :changed_cells) == 0 {
-    park_total(rows, suns, park, :gained) == 0
-  }
+  claim park_total(rows, suns, park, :gained) == 0
 
   if rows.last() is some(row) {
-    parks_balance(rows[..rows.size - 1], suns, park)
     parks_gain_nothing(rows[..rows.size - 1], suns, park)
     rows_gain_nothing(rows, suns, park, row.parks.size)
   }
 }
 
 proof fn rows_gain_nothing(rows: [Row], suns: [Sun], park: ParkId, end: Int) {
-  require rules.is_raised(rows, :existing, rows, :proposed)
+  require rules.is_raised(rows, :existing, rows, :proposed), park != no_park
   decreases max(end, 0)
-  claim if row_total(rows, suns, park, :changed_cells, end) == 0 {
-    row_total(rows, suns, park, :gained, end) == 0
-  }
+  claim row_total(rows, suns, park, :gained, end) == 0
 
   if end > 0 {
     rows_gain_nothing(rows, suns, park, end - 1)

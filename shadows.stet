@@ -4,7 +4,7 @@
 import ./account { Report, count_is_full }
 import ./front { Front }
 import ./ledger { Ledger, Park, has_distinct_ids }
-import ./row { Light, ParkId, Row }
+import ./row { Light, ParkId, Row, no_park }
 import ./rules
 import ./sun { Sun, max_minutes }
 
@@ -118,7 +118,7 @@ export fn Mapper.push(edit self, row: Row) -> Output fails RowError {
 
   claim if succeeds { rules.is_light_on(result.light, @rows, @suns, @width) }
   claim if succeeds {
-    every report in result.passed { report.is_right(@rows, @suns) }
+    every report in result.passed { report.park != no_park and report.is_right(@rows, @suns) }
   }
 
   // A park is reported once, with its last row.

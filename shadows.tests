@@ -63,6 +63,14 @@ fn random_city(edit rng: random.Rng) -> List<Row> {
   rows
 }
 
+fn without_demolitions(take rows: List<Row>) -> List<Row> {
+  for edit row in rows {
+    for x in 0..row.existing.size { row.proposed[x] = max(row.proposed[x], row.existing[x]) }
+  }
+
+  rows
+}
+
 fn random_suns(edit rng: random.Rng) -> List<Sun> {
   var suns = List<Sun>()
   for _ in 0..1 + rng.below(4) {
@@ -213,6 +221,23 @@ test "raising a building never adds sunlight to an unchanged cell" (seed: u64) {
     for x in 0..row.existing.size {
       if (x, y) != (raised_x, raised_y) { expect high[y].after[x] <= low[y].after[x] }
     }
+  }
+}
+
+test "building more never looks better for a park, even if it's on the park" (seed: u64) {
+  var rng = random.new(seed)
+  (rows, suns) = (without_demolitions(random_city(edit rng)), random_suns(edit rng))
+  var larger = copy rows
+  for _ in 0..1 + rng.below(5) {
+    (x, y) = (rng.below(rows[0].existing.size), rng.below(rows.size))
+    larger[y].proposed[x] += i32(1 + rng.below(9))
+    larger[y].proposals[x] = 4
+  }
+
+  modest = reports(rows, suns)
+  for i, report in reports(larger, suns) {
+    expect report.before == modest[i].before and report.gained == 0
+    expect report.lost >= modest[i].lost and report.after <= modest[i].after
   }
 }
 
@@ -427,14 +452,9 @@ test "a shadow is carried over thousands of rows" {
 
 test "no proposal is charged for more than it would take alone" (seed: u64) {
   var rng = random.new(seed)
-  var rows = random_city(edit rng)
-  suns = random_suns(edit rng)
 
   // With demolitions, one proposal can expose a cell to another's shadow, so these only build.
-  for edit row in rows {
-    for x in 0..row.existing.size { row.proposed[x] = max(row.proposed[x], row.existing[x]) }
-  }
-
+  (rows, suns) = (without_demolitions(random_city(edit rng)), random_suns(edit rng))
   for i, report in reports(rows, suns) {
     for share in report.shares {
       alone = rows.map(row => Row {

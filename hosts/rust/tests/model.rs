@@ -81,6 +81,10 @@ impl City {
         cells
     }
 
+    fn is_built_over(&self, cell: usize) -> bool {
+        self.parks[cell] != 0 && self.proposed[cell] > self.existing[cell]
+    }
+
     fn add_cell(&self, cell: usize, figures: &mut Figures) {
         figures.cells += 1;
         figures.changed_cells += i64::from(self.existing[cell] != self.proposed[cell]);
@@ -90,7 +94,8 @@ impl City {
                 line.iter().all(|&(other, descent)| i64::from(heights[other] - heights[cell]) <= descent)
             };
 
-            let (was_lit, is_lit, minutes) = (lights(&self.existing), lights(&self.proposed), sun.minutes);
+            let (was_lit, minutes) = (lights(&self.existing), sun.minutes);
+            let is_lit = !self.is_built_over(cell) && lights(&self.proposed);
             let minutes_if = |condition| if condition { i64::from(minutes) } else { 0 };
             figures.before += minutes_if(was_lit);
             figures.after += minutes_if(is_lit);
@@ -103,7 +108,12 @@ impl City {
     }
 
     /// The highest shadow over today's surface, and then the nearest. With none, the cell was lowered.
+    /// A cell that's built over answers for itself.
     fn culprit(&self, cell: usize, line: &[(usize, i64)]) -> i32 {
+        if self.is_built_over(cell) {
+            return self.proposals[cell];
+        }
+
         let (mut highest, mut caster) = (i64::from(self.existing[cell]), cell);
         for &(other, descent) in line {
             let shadow = i64::from(self.proposed[other]) - descent;
