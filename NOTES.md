@@ -7,10 +7,6 @@
   To see what one proposal takes alone, run it alone. Of two equal towers, one behind the other, the
   nearer can be charged everything and the other nothing, though alone it would take 78% as much.
   The alternative is to split each minute among all who block it, which needs more than one front.
-- **Is building on a park a loss of sunlight?** A height map can't tell a roof from a new mound, so
-  a changed cell is measured at its new surface. A park's report counts its changed cells, so that
-  this isn't missed. But a tower that covers a whole park reports nothing lost, and its roof's
-  sunlight as gained. The alternative is to count a raised park cell as losing all its minutes.
 - **Does sunlight that a demolition gives back offset a loss?** It doesn't. It's reported apart.
 - **Should cells that touch only at a corner stop a ray?** They don't. Behind a diagonal wall that's
   one cell thick, a London day's loss came out about a fifth too low, and a 45° sun's half, with no
@@ -21,17 +17,24 @@
 
 ## Rules that must always hold
 1. A cell gets a sun's minutes exactly when no cell on its ray to that sun is in the way, however
-   many rows back that is. Its ray stays within a cell and a millimeter of the true line.
+   many rows back that is, and it isn't built over (rule 8). Its ray stays within a cell and a
+   millimeter of the true line.
 2. Raising a building never adds sunlight to an unchanged cell.
 3. Ground already in shade is never counted as a new loss.
-4. Each park's attributed losses add up exactly to its total, with overlapping shadows counted once.
+4. Each park's figures are the sums over its cells, and its attributed losses add up exactly to its
+   total, with overlapping shadows counted once.
 5. A proposal is never charged for a loss that it had no part in. A report lists each proposal
    that's charged once, and no other.
 6. Each park is reported once, with its last row, and none of its cells is left out of any figure.
 7. A row that's refused changes nothing, and a valid row is never refused.
+8. A cell is built over if it's in a park or a street, and its proposed height is above its existing
+   one. It has no sunlight afterwards. It loses all that it has today, and no more, to its own
+   proposal, even in minutes when another's shadow would have covered it too.
+9. If nothing is lowered, no park gains any sunlight, whether or not it's built on.
 
 ## Other rules
 - A ray that just grazes a surface lights it.
+- A cell that changes height and isn't built over is measured at its new surface, even a roof.
 - A cell that's lowered into shade is charged to its own proposal, unless a new shadow would have
   covered its old surface too.
 - A cell belongs to at most one park and one proposal. A listed park with no cells is reported as zeros.

@@ -27,6 +27,13 @@ Build the crate, and add `stet_shadows = { path = "…/dist/rust" }` to your dep
   the shadow. One can pass between two cells that touch only at a corner, so draw thin diagonal walls solid.
   Each cell is flat, so a steep slope casts a little shade on itself.
 - **Nothing outside the map casts a shadow,** so include a margin around what you measure.
+- **A park's cell that rises is built over.** It has no sunlight afterwards, and all that it has today
+  is charged to its own proposal. It still casts a shadow from its new height, and counts in `cells`
+  and `changed_cells`.
+- **Any rise counts, even a millimeter,** since a height map can't tell a roof from a mound. If a park
+  or a street is only being regraded, give its new ground level as both the existing and the proposed
+  height. The report then shows what the proposals take from the regraded park. To see what the
+  regrading itself does, compare that run's `before` with that of a run on today's ground.
 - **Overlapping shadows** are charged to the proposal whose shadow is highest. NOTES.md has this and
   the other choices that a planner should know about.
 
@@ -48,19 +55,22 @@ memory. The library keeps 12 to 17 bytes for each column and sun, and an account
 
 ## What's proved
 For any map, suns and parks:
-- A cell gets a sun's minutes exactly when no cell on its ray is in the way, however many rows back.
-- A ray follows the true line to the sun, at any length. If a cell is shaded, then a cell that's less
-  than a cell from that line stands above it. If it's lit, then at each step toward the sun there's
-  such a cell that's outside the map, or less than a millimeter above the line.
-- Raising buildings never adds sunlight to an unchanged cell. If nothing is lowered, a park that isn't
-  built on gains nothing.
+- A cell gets a sun's minutes exactly when no cell on its ray is in the way, however many rows back,
+  and it isn't built over.
+- A cell that's built over has no sunlight afterwards. It loses all that it has today, and no more, to
+  its own proposal.
+- A ray follows the true line to the sun, at any length. If a cell is shaded and isn't built over, then
+  a cell that's less than a cell from that line stands above it. If it's lit, then at each step toward
+  the sun there's such a cell that's outside the map, or less than a millimeter above the line.
+- Raising buildings never adds sunlight to an unchanged cell. If nothing is lowered, no park gains any,
+  whether or not it's built on.
 - A minute is lost only if the cell is lit today, so ground already in shade is never a new loss.
 - A park's `cells`, `changed_cells`, `before`, `after`, `lost` and `gained` are the sums over all its
   cells. `after` is `before - lost + gained`, and `lost` is never more than `before`.
 - Each lost minute of a cell goes to one proposal, and the shares add up exactly to `lost`. A report
   lists each proposal that's charged anything once, in the order of their numbers, and no other.
 - A proposal is only charged if it builds into the ray that lit one of the park's cells, or lowers
-  that cell itself. Nothing is charged to proposal 0.
+  or builds over that cell itself. Nothing is charged to proposal 0.
 - Each park is reported once, with its last row, and `finish` fails exactly if one is still to come.
 - Given numbers that are in range, `new` fails exactly if the suns add up to more than a leap year, or
   a park is listed twice.
@@ -79,7 +89,8 @@ and memory above were measured by hand.
 - Which of those two cells a ray takes, and the order of the parks that end in the same row.
 - Which error a refused call gives, and what it says.
 - That the limits are a leap year and 500 km. The claims take them from the code.
-- That if nothing is lowered, no proposal is charged for more than it would take alone.
+- That if nothing is lowered, no proposal is charged for more than it would take alone, and that
+  building more never makes a park's loss smaller.
 - The compiled crate, and all the Rust code, including where the sun is, adding up two sweeps, and
   what's left in the folder when runs overlap, fail or are killed.
 

@@ -12,7 +12,8 @@ pub data Share { proposal: ProposalId, lost: Int }
 pub data Report {
   park: ParkId,
   cells: Int,
-  // How many of the cells change height. Those are measured at their new surface, even a roof.
+  // How many of the cells change height. One that rises is built over, and has no sunlight
+  // afterwards. One that's lowered is measured at its new surface.
   changed_cells: Int,
   // The sunlight in the existing city.
   before: Int,

@@ -57,11 +57,12 @@ pub inline fn Front.was_lit(self, row: Row, x: Size) -> Bool {
   @rays.at(x).before == row.existing[x]
 }
 
-// The same once the proposals are built.
+// The same once the proposals are built, at the cell's new surface. If it's built over, that's a
+// roof, and the park under it gets nothing.
 pub inline fn Front.is_lit(self, row: Row, x: Size) -> Bool {
   require row.has_width(@width), x < @width
   proved require @is_at(row)
-  claim result == rules.is_lit(@rows, :proposed, @sun, x)
+  claim result == not rules.is_blocked(@rows, :proposed, @sun, x, row.proposed[x])
 
   proof rules.shade_is_below_the_top(@rows, :proposed, @sun, x, row.proposed[x])
   @rays.at(x).after == row.proposed[x]
@@ -74,7 +75,9 @@ pub fn Front.culprit(self, row: Row, x: Size) -> ProposalId? {
   claim (result is not none) == rules.is_lost(@rows, @sun, x)
   claim if result is some(proposal) { proposal == rules.culprit(@rows, @sun, x) }
 
-  if not @was_lit(row, x) or @is_lit(row, x) { return none }
+  if not @was_lit(row, x) { return none }
+  if row.is_built_over(x) { return row.proposals[x] }
+  if @is_lit(row, x) { return none }
 
   // A shadow that passes under today's surface only matters because the cell itself is lowered.
   ray = @rays.at(x)
@@ -125,10 +128,18 @@ pub fn total_light(
     front.add_light(row, edit light)
   }
 
+  // No sun reaches a cell that's built over. Testing for that under each sun would be slower.
+  for x in 0..row.existing.size {
+    if row.is_built_over(x) {
+      light.after[x] = 0
+      light.lost[x] = light.before[x]
+    }
+  }
+
   light
 }
 
-// Adds this sun's minutes to the totals of the latest row.
+// Adds this sun's minutes to the totals of the latest row, as if no cell were built over.
 simd fn Front.add_light(self, row: Row, edit light: Light) {
   require row.has_width(@width), light.has_width(@width)
   proved require @is_at(row)
@@ -139,8 +150,10 @@ simd fn Front.add_light(self, row: Row, edit light: Light) {
   claim light.has_width(@width)
   claim every x in 0..@width {
     light.before[x] == (old light).before[x] + rules.light_from(@rows, :existing, @sun, x)
-      and light.after[x] == (old light).after[x] + rules.light_from(@rows, :proposed, @sun, x)
-      and light.lost[x] == (old light).lost[x] + rules.loss_of(@rows, @sun, x)
+      and if not rules.is_built_over(@rows, :proposed, x) {
+        light.after[x] == (old light).after[x] + rules.light_from(@rows, :proposed, @sun, x)
+          and light.lost[x] == (old light).lost[x] + rules.loss_of(@rows, @sun, x)
+      }
   }
 
   // These sums can't wrap, as a sweep has at most a year of minutes. A guard would slow the loop.

@@ -39,10 +39,11 @@ spec fn Sighting.excess(self, top: Int, sun: Sun, ground: Int) -> Int {
   (top - ground) * length(sun) - @distance * sun.drop
 }
 
-// No shadow is made up. If a cell is shaded, something on its line to the sun stands above that
-// line.
+// No shadow is made up. If a cell is shaded and isn't built over, something on its line to the sun
+// stands above that line.
 pub proof fn shade_has_a_cause(rows: [Row], city: City, sun: Sun, x: Int, width: Int) {
   require rules.is_map(rows, width), not is_lit(rows, city, sun, x)
+  require not rules.is_built_over(rows, city, x)
   claim any cell: Sighting {
     cell.distance > 0
       and cell.is_on_the_line(rows, sun, x)

@@ -42,11 +42,19 @@ pub fn Row.find_unowned_change(self) -> Size? {
   none
 }
 
+// Whether the cell is in a park, and rises. A height map can't tell a roof from a mound, so any
+// rise counts.
+pub inline fn Row.is_built_over(self, x: Size) -> Bool {
+  require x < @existing.size, x < @proposed.size, x < @parks.size
+
+  @parks[x] != no_park and @proposed[x] > @existing[x]
+}
+
 // The minutes of sunlight on each cell of a row.
 pub data Light {
   // In the existing city.
   before: List<u32>,
-  // In the proposed city.
+  // In the proposed city. It's 0 for a cell that's built over, which is a park's cell that rises.
   after: List<u32>,
   // The minutes in which the cell is lit today and would be shaded. It's more than `before - after`
   // if a demolition gives the cell other minutes.

@@ -1,7 +1,7 @@
 // What it means for a cell to be lit, for claims to use. It looks back from a cell toward the sun,
 // and knows nothing of fronts. Each function takes all the rows so far, and is about the last one.
 
-import ./row { Light, ParkId, ProposalId, Row, no_proposal }
+import ./row { Light, ParkId, ProposalId, Row, no_park, no_proposal }
 import ./sun { Sun, max_height }
 
 pub type City = existing | proposed
@@ -36,6 +36,14 @@ pub spec fn height(rows: [Row], city: City, x: Int) -> Int {
 pub spec fn proposal_at(rows: [Row], x: Int) -> Int {
   row = rows.last() else return 0
   row.proposals.get(x) else 0
+}
+
+// Whether the cell is in a park, and is higher in this city than it is today.
+pub spec fn is_built_over(rows: [Row], city: City, x: Int) -> Bool {
+  row = rows.last() else return false
+  is_on_map(rows, x)
+    and (row.parks.get(x) else no_park) != no_park
+    and height(rows, city, x) > height(rows, :existing, x)
 }
 
 // The number of the step by which a ray enters the cell.
@@ -80,7 +88,7 @@ pub spec fn is_blocked(rows: [Row], city: City, sun: Sun, x: Int, level: Int) ->
 }
 
 pub spec fn is_lit(rows: [Row], city: City, sun: Sun, x: Int) -> Bool {
-  not is_blocked(rows, city, sun, x, height(rows, city, x))
+  not is_built_over(rows, city, x) and not is_blocked(rows, city, sun, x, height(rows, city, x))
 }
 
 pub spec fn is_lost(rows: [Row], sun: Sun, x: Int) -> Bool {
@@ -139,6 +147,8 @@ pub spec fn caster(rows: [Row], sun: Sun, x: Int) -> Int {
 
 // The proposal that's charged if a cell loses a sun.
 pub spec fn culprit(rows: [Row], sun: Sun, x: Int) -> Int {
+  if is_built_over(rows, :proposed, x) { return proposal_at(rows, x) }
+
   if top(rows, :proposed, sun, x) > height(rows, :existing, x) {
     caster(rows, sun, x)
   } else {
@@ -267,7 +277,8 @@ pub spec fn is_raised(low: [Row], low_city: City, high: [Row], high_city: City) 
 }
 
 // Raising buildings never adds sunlight to an unchanged cell. The two maps may be the existing and
-// the proposed city of one sweep, or come from different sweeps.
+// the proposed city of one sweep, or come from different sweeps. An unchanged cell keeps its
+// height, and stays built over if it was.
 pub proof fn raising_never_adds_sunlight(
   low: [Row],
   low_city: City,
@@ -278,6 +289,7 @@ pub proof fn raising_never_adds_sunlight(
 ) {
   require is_raised(low, low_city, high, high_city),
     height(low, low_city, x) == height(high, high_city, x)
+  require if is_built_over(low, low_city, x) { is_built_over(high, high_city, x) }
   claim sunlight(high, high_city, suns, x) <= sunlight(low, low_city, suns, x)
 
   prove every sun in suns {

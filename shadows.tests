@@ -278,7 +278,8 @@ test "each proposal that takes any sunlight is listed once, in the order of thei
 }
 
 test "a report counts the cells that change, and keeps what's gained apart from what's lost" {
-  // A wall comes down in one column and goes up in the next. In the third, the park gets a mound.
+  // A wall comes down in one column and goes up in the next. In the third, the park gets a mound,
+  // which builds it over.
   rows = [
     row_of([9, 0, 0], [0, 9, 0]),
     Row { ..row_of([0, 0, 0], [0, 0, 1]), parks: [5, 5, 5] },
@@ -291,10 +292,10 @@ test "a report counts the cells that change, and keeps what's gained apart from 
       cells: 4,
       changed_cells: 1,
       before: 120,
-      after: 180,
-      lost: 60,
+      after: 120,
+      lost: 120,
       gained: 120,
-      shares: [Share { proposal: 2, lost: 60 }],
+      shares: [Share { proposal: 2, lost: 60 }, Share { proposal: 3, lost: 60 }],
     },
   ]
 }
