@@ -1,19 +1,7 @@
 # Notes
 
 ## Open questions
-- **Who pays where new shadows overlap?** The spec only says that the loss counts once. Each minute
-  goes to the proposal whose shadow stands highest over the cell, and in a tie to the nearer one.
-  So dropping a proposal may give back less than its share, if another's shadow lies under its own.
-  To see what one proposal takes alone, run it alone. Of two equal towers, one behind the other, the
-  nearer can be charged everything and the other nothing, though alone it would take 78% as much.
-  The alternative is to split each minute among all who block it, which needs more than one front.
-- **Does sunlight that a demolition gives back offset a loss?** It doesn't. It's reported apart.
-- **Should cells that touch only at a corner stop a ray?** They don't. Behind a diagonal wall that's
-  one cell thick, a London day's loss came out about a fifth too low, and a 45° sun's half, with no
-  warning. The alternative is to block a diagonal step that has a high cell on both sides.
-- **Is a slope smooth, or a flight of steps?** Each cell is flat, so a bare hillside shades itself a
-  little from a low sun. In London, the slopes that were tried got up to 6% too little sun at 1 in 5,
-  and 11% at 3 in 5. The alternative is to interpolate heights, which would blur the edges of buildings.
+None.
 
 ## Rules that must always hold
 1. A cell gets a sun's minutes exactly when no cell on its ray to that sun is in the way, however
@@ -33,6 +21,11 @@
 9. If nothing is lowered, no park gains any sunlight, whether or not it's built on.
 
 ## Other rules
+- Where new shadows overlap, each minute is charged to the proposal whose shadow stands highest over
+  the cell, and in a tie to the nearer one.
+- Sunlight that a demolition gives back never offsets a loss. It's reported apart, as `gained`.
+- A ray may pass between cells that touch only at a corner.
+- Each cell is flat, so a slope is a flight of steps.
 - A ray that just grazes a surface lights it.
 - A cell that changes height and isn't built over is measured at its new surface, even a roof.
 - A cell that's lowered into shade is charged to its own proposal, unless a new shadow would have

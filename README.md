@@ -24,8 +24,12 @@ Build the crate, and add `stet_shadows = { path = "…/dist/rust" }` to your dep
   the rows. For suns on the other side, as on a summer morning, sweep again from the other edge and
   add the results.
 - **Rays follow the grid.** They stay within a cell and a millimeter of the true line, however long
-  the shadow. One can pass between two cells that touch only at a corner, so draw thin diagonal walls solid.
-  Each cell is flat, so a steep slope casts a little shade on itself.
+  the shadow.
+- **A ray can pass between two cells that touch only at a corner,** so draw diagonal walls at least two
+  cells thick. Behind one that's a single cell thick, a London day's loss came out about a fifth too
+  low, and a 45° sun's loss was half of what it should be.
+- **Each cell is flat,** so a bare slope casts a little shade on itself. In London, the slopes that were
+  tried got up to 6% too little sun at 1 in 5, and up to 11% at 3 in 5.
 - **Nothing outside the map casts a shadow,** so include a margin around what you measure.
 - **A park's cell that rises is built over.** It has no sunlight afterwards, and all that it has today
   is charged to its own proposal. It still casts a shadow from its new height, and counts in `cells`
@@ -34,8 +38,11 @@ Build the crate, and add `stet_shadows = { path = "…/dist/rust" }` to your dep
   or a street is only being regraded, give its new ground level as both the existing and the proposed
   height. The report then shows what the proposals take from the regraded park. To see what the
   regrading itself does, compare that run's `before` with that of a run on today's ground.
-- **Overlapping shadows** are charged to the proposal whose shadow is highest. NOTES.md has this and
-  the other choices that a planner should know about.
+- **Overlapping shadows** are charged to the proposal whose shadow is highest, and in a tie to the nearer.
+  So dropping a proposal may give back less than its share, and one that's charged nothing may still
+  take sunlight if it's built alone. To see how much, run it alone.
+
+NOTES.md has the other rules that a planner should know about.
 
 ## The sample job
 hosts/rust is a small caller that works out a day's suns, streams files, and prints each park's

@@ -61,6 +61,15 @@ test "a sideways ray doesn't slip past a thin wall" {
   expect shade(light(40, 1, 40_000), picture) == [".9###", ".9###", ".9###"]
 }
 
+test "a ray passes between cells that touch only at a corner" {
+  expect shade(light(1, 1, 1000), [".9", "9."]) == [".9", "9."]
+}
+
+test "each cell is flat, so a slope can shade itself" {
+  // The ground descends a meter in two cells, and the light descends more steeply than that.
+  expect shade(light(1, 0, 600), ["332211"]) == ["33#2#1"]
+}
+
 test "a diagonal wall that's drawn solid stops every ray" {
   sun = light(each(0..5), each(1..5), 100)
   expect shade(sun, ["...99", "..99.", ".99..", "99...", "9...."])
