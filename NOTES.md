@@ -11,19 +11,32 @@ None.
 3. Ground already in shade is never counted as a new loss.
 4. Each park's figures are the sums over its cells, and its attributed losses add up exactly to its
    total, with overlapping shadows counted once.
-5. A proposal is never charged for a loss that it had no part in. A report lists each proposal
-   that's charged once, and no other.
+5. A proposal is never charged for a loss that it had no part in. A report's shares list each
+   proposal that's charged once, and no other.
 6. Each park is reported once, with its last row, and none of its cells is left out of any figure.
 7. A row that's refused changes nothing, and a valid row is never refused.
 8. A cell is built over if it's in a park or a street, and its proposed height is above its existing
    one. It has no sunlight afterwards. It loses all that it has today, and no more, to its own
    proposal, even in minutes when another's shadow would have covered it too.
 9. If nothing is lowered, no park gains any sunlight, whether or not it's built on.
+10. Each proposal's `alone` and `spared` are exactly what separate runs would give. `alone` is the
+    park's `lost` with every other proposal left out, and `spared` is its `lost` minus that with only
+    this one left out. A proposal that's left out keeps all its cells at their existing heights.
+11. A report's effects list each proposal whose `share`, `alone` or `spared` isn't 0, once, in the
+    order of their numbers, and no other. A sweep that doesn't ask for effects lists none.
+12. If nothing is lowered, `spared` is at least 0 and at most the share, and the share is at most
+    `alone`.
+13. Asking for effects changes no cell's minutes, no other figure or share of a report, and nothing
+    about which rows are refused.
 
 ## Other rules
 - Where new shadows overlap, each minute is charged to the proposal whose shadow stands highest over
   the cell, and in a tie to the nearer one.
 - Sunlight that a demolition gives back never offsets a loss. It's reported apart, as `gained`.
+- A proposal is all the cells with its number, however many buildings they make. Any number of
+  proposals may shade the same cell.
+- With effects, memory may grow with the proposals whose shadows overlap or reach an open park, but
+  not with the rows. On the 6,000 by 4,000 sample city, the job takes at most ten times as long.
 - A ray may pass between cells that touch only at a corner.
 - Each cell is flat, so a slope is a flight of steps.
 - A ray that just grazes a surface lights it.
