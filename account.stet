@@ -8,6 +8,19 @@ import ./sun { Sun }
 // What one proposal takes from a park, in cell-minutes.
 pub data Share { proposal: ProposalId, lost: Int }
 
+// What one proposal does to a park, in cell-minutes. To leave a proposal out is to keep all its
+// cells at their existing heights.
+pub data Effect {
+  proposal: ProposalId,
+  // What it's charged, or 0.
+  share: Int,
+  // The `lost` that the park would have if every other proposal were left out.
+  alone: Int,
+  // The park's `lost`, minus the `lost` that it would have if only this proposal were left out.
+  // Where the park's own cells are lowered, it may be negative, or more than the share.
+  spared: Int,
+}
+
 // A park's totals. Sunlight is in cell-minutes, so an hour on ten cells is 600.
 pub data Report {
   park: ParkId,
@@ -25,6 +38,9 @@ pub data Report {
   gained: Int,
   // The proposals that take any, in the order of their numbers. Their shares add up to `lost`.
   shares: List<Share>,
+  // The proposals for which any of the three figures isn't 0, in the order of their numbers. It's
+  // empty unless the sweep was begun by `with_effects`.
+  effects: List<Effect> = [],
 }
 
 pub type Account {

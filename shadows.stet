@@ -6,6 +6,7 @@ import ./front { Front }
 import ./ledger { Ledger, Park, has_distinct_ids }
 import ./row { Light, ParkId, Row, no_park }
 import ./rules
+import ./study { Study }
 import ./sun { Sun, max_minutes }
 
 // Why a Mapper couldn't be made.
@@ -52,10 +53,13 @@ pub data Output {
 }
 
 // One sweep over a map. Its memory grows with the width, the suns and the parks, but not the rows.
+// With effects, it also grows with the proposals whose shadows overlap or reach an open park.
 pub type Mapper {
   width: Size,
   fronts: List<Front>,
   ledger: Ledger,
+  // There's only a study if the caller asked for effects.
+  study: Study? = none,
   rows_done: Size = 0,
   // The suns, the parks and all the rows so far, which only proofs see.
   suns: ProofOnly<List<Sun>>,
@@ -95,6 +99,11 @@ export fn Mapper.new(width: Size, suns: [Sun], parks: [Park]) -> Mapper fails Se
     suns: proof_only(suns),
     parks: proof_only(parks),
   }
+}
+
+// Begins a sweep as `new` does, but one whose reports also list each proposal's effects.
+export fn Mapper.with_effects(width: Size, suns: [Sun], parks: [Park]) -> Mapper fails SetupError {
+  Mapper { ..Mapper(width, suns, parks), study: Study(width, suns, parks) }
 }
 
 spec fn Mapper.accepts(self, row: Row) -> Bool {
@@ -142,7 +151,12 @@ export fn Mapper.push(edit self, row: Row) -> Output fails RowError {
   light = front.total_light(@fronts, row, @suns, @rows)
 
   @ledger.add_row(row, light, @fronts, @suns, @rows)
-  passed = @ledger.close_row(y, @suns, @rows)
+  var passed = @ledger.close_row(y, @suns, @rows)
+  if edit @study is some(study) {
+    study.add_row(row, y, light)
+    study.close(edit passed)
+  }
+
   @rows_done = Size.of(y + 1) else count_is_full()
   Output { light, passed }
 }

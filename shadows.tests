@@ -1,5 +1,5 @@
 import random
-import ./account { Share }
+import ./account { Effect, Share }
 import ./model
 import ./sun { Height }
 
@@ -27,7 +27,11 @@ fn parks_in(rows: [Row]) -> List<Park> {
 }
 
 fn outputs(rows: [Row], suns: [Sun]) -> List<Output> {
-  var mapper = Mapper(rows[0].existing.size, suns, parks_in(rows)), all = List<Output>()
+  push_all(Mapper(rows[0].existing.size, suns, parks_in(rows)), rows)
+}
+
+fn push_all(take mapper: Mapper, rows: [Row]) -> List<Output> {
+  var all = List<Output>()
   for row in rows { all.push(mapper.push(row)) }
   mapper.finish()
   all
@@ -467,5 +471,79 @@ test "no proposal is charged for more than it would take alone" (seed: u64) {
 
       expect share.lost <= reports(alone, suns)[i].lost
     }
+  }
+}
+
+fn outputs_with_effects(rows: [Row], suns: [Sun]) -> List<Output> {
+  push_all(Mapper.with_effects(rows[0].existing.size, suns, parks_in(rows)), rows)
+}
+
+fn reports_with_effects(rows: [Row], suns: [Sun]) -> List<Report> {
+  outputs_with_effects(rows, suns).flat_map(output => output.passed)
+}
+
+// Returns what the park loses, and each effect as its proposal, share, alone and spared.
+fn effects_at_noon(rows: [Row]) -> (Int, List<(u32, Int, Int, Int)>) {
+  report = reports_with_effects(rows, [noon])[0]
+  (report.lost, report.effects.map(each => (each.proposal, each.share, each.alone, each.spared)))
+}
+
+// A cell that's in no park.
+fn site(existing: Height, proposed: Height, proposal: u32) -> Row {
+  cell_of(0, existing, proposed, proposal)
+}
+
+test "a proposal that's hidden in another's shadow is listed, though it's charged nothing" {
+  rows = [site(0, 5500, 1), site(0, 2500, 2)] + List.filled(5, lawn)
+  expect effects_at_noon(rows) == (240, [(1, 240, 240, 120), (2, 0, 120, 0)])
+  expect reports_with_effects(rows, [noon])[0].shares == [Share { proposal: 1, lost: 240 }]
+}
+
+test "where three proposals shade the same cells, refusing one spares nothing" {
+  expect effects_at_noon([site(0, 9000, 1), site(0, 7000, 2), site(0, 5000, 3), lawn, lawn])
+    == (120, [(1, 120, 120, 0), (2, 0, 120, 0), (3, 0, 120, 0)])
+}
+
+test "a proposal's buildings are left out together" {
+  rows = [site(0, 6500, 1), site(0, 2500, 2), site(0, 3500, 1)] + List.filled(5, lawn)
+  expect effects_at_noon(rows) == (240, [(1, 240, 240, 180), (2, 0, 60, 0)])
+}
+
+test "a proposal that's left out builds over nothing" {
+  expect effects_at_noon([site(0, 9000, 3), cell_of(5, 0, 1000, 7), lawn])
+    == (120, [(3, 60, 120, 60), (7, 60, 60, 0)])
+}
+
+test "a demolition that takes nothing and spares nothing isn't listed" {
+  expect effects_at_noon([site(2500, 0, 3), site(0, 3500, 4)] + List.filled(4, lawn))
+    == (120, [(4, 120, 120, 120)])
+}
+
+test "two proposals may take together what neither takes alone" {
+  expect effects_at_noon([site(0, 500, 2), cell_of(5, 0, -800, 6)])
+    == (60, [(2, 0, 0, 60), (6, 60, 0, 60)])
+}
+
+test "refusing a demolition may cost a lowered park its sunlight" {
+  rows = [site(500, 0, 2), cell_of(5, 0, -800, 6)]
+  expect effects_at_noon(rows) == (0, [(2, 0, 0, -60), (6, 0, 60, 0)])
+  expect reports_with_effects(rows, [noon])[0].shares == []
+}
+
+test "a proposal whose sparings cancel out is only listed if it has a share" {
+  // Refusing the proposal that demolishes costs the second pit as much as it spares the first.
+  (wall, first, second) = (site(0, 500, 2), cell_of(5, 0, -800, 6), cell_of(5, 0, -800, 7))
+  expect effects_at_noon([wall, first, site(500, 0, 2), second])
+    == (60, [(6, 60, 0, 60), (7, 0, 60, 0)])
+  expect effects_at_noon([wall, first, site(500, 0, 6), second])
+    == (60, [(2, 0, 0, 60), (6, 60, 0, 0), (7, 0, 60, 0)])
+}
+
+test "any number of proposals may shade one cell" {
+  rows = List.filled_by(300, i => site(0, 400_000, u32(0xffff_ffff - i))) + [lawn]
+  (lost, effects) = effects_at_noon(rows)
+  expect lost == 60 and effects.size == 300
+  for i, effect in effects {
+    expect effect == (u32(0xffff_ffff - 299 + i), if i == 0 { 60 } else { 0 }, 60, 0)
   }
 }
