@@ -2,6 +2,7 @@
 // in which it's built alone, and one in which only it is left out. Away from its shadows those are
 // like the existing and the proposed city, so a ray only carries the few that differ.
 
+import hint
 import ./row { ProposalId, Row }
 import ./sun { Fall, Height, max_height }
 
@@ -21,7 +22,19 @@ pub data Beam {
 pub inline fn Beam.move_onto(edit self, row: Row, x: Size, fall: Fall) {
   require x < row.existing.size, x < row.proposed.size, x < row.proposals.size
 
-  (existing, proposed, owner) = (row.existing[x], row.proposed[x], row.proposals[x])
+  (existing, proposed) = (row.existing[x], row.proposed[x])
+
+  // Most beams are in no proposal's shadow.
+  if proposed != existing or not @tops.is_empty() {
+    @move_tops(existing, proposed, row.proposals[x], fall)
+  }
+
+  @before = max(@before - fall, existing)
+  @after = max(@after - fall, proposed)
+}
+
+fn Beam.move_tops(edit self, existing: Height, proposed: Height, owner: ProposalId, fall: Fall) {
+  hint.no_inline()
   (before, after) = (@before, @after)
 
   // A proposal is dropped once its shadows end, or the list would grow with the rows.
@@ -35,7 +48,11 @@ pub inline fn Beam.move_onto(edit self, row: Row, x: Size, fall: Fall) {
     tops.alone = max(tops.alone - fall, if is_owner { proposed } else { existing })
     tops.without = max(tops.without - fall, if is_owner { existing } else { proposed })
   }
+}
 
-  @before = max(before - fall, existing)
-  @after = max(after - fall, proposed)
+// Becomes a copy of another beam. An assignment would allocate each time, and this seldom does.
+pub inline fn Beam.copy_from(edit self, other: Beam) {
+  (@before, @after) = (other.before, other.after)
+  @tops.clear()
+  for tops in other.tops { @tops.push(tops) }
 }

@@ -49,8 +49,9 @@ fn BeamFront.carry_sideways(edit self, row: Row) {
   var beside = Beam {}, diagonal = Beam {}
   for n, step in @steps {
     x = if @sun.columns > 0 { n } else { @beams.size - 1 - n }
-    if step.is_diagonal { swap(edit beside, edit diagonal) }
+    if step.is_diagonal { beside.copy_from(diagonal) }
     beside.move_onto(row, x, step.fall)
-    diagonal = replace(edit @beams[x], beside)
+    diagonal.copy_from(@beams[x])
+    @beams[x].copy_from(beside)
   }
 }

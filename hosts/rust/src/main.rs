@@ -1,4 +1,5 @@
 //! Streams a city's rasters through the library for one day, and prints what each park loses as CSV.
+//! With `--effects`, it prints what each proposal does to each park instead.
 mod outputs;
 mod raster;
 mod solar;
@@ -23,6 +24,8 @@ struct Totals {
     lost: i64,
     gained: i64,
     shares: BTreeMap<u32, i64>,
+    /// Each proposal's share, what it takes alone, and what refusing it would spare.
+    effects: BTreeMap<u32, [i64; 3]>,
 }
 
 impl Totals {
@@ -35,6 +38,13 @@ impl Totals {
         self.gained += report.gained;
         for share in &report.shares {
             *self.shares.entry(share.proposal).or_default() += share.lost;
+        }
+
+        for effect in &report.effects {
+            let [share, alone, spared] = self.effects.entry(effect.proposal).or_default();
+            *share += effect.share;
+            *alone += effect.alone;
+            *spared += effect.spared;
         }
     }
 }
@@ -50,8 +60,13 @@ fn main() -> ExitCode {
 }
 
 fn run(args: &[String]) -> Result<()> {
+    let (args, has_effects) = match args.split_last() {
+        Some((last, others)) if last == "--effects" => (others, true),
+        _ => (args, false),
+    };
+
     let [folder, width, cell_mm, latitude, day] = args else {
-        return Err("usage: shadow_job FOLDER WIDTH CELL_MM LATITUDE DAY_OF_YEAR".into());
+        return Err("usage: shadow_job FOLDER WIDTH CELL_MM LATITUDE DAY_OF_YEAR [--effects]".into());
     };
 
     let width = number("WIDTH", width, 1..=u32::MAX)?;
@@ -79,7 +94,8 @@ fn run(args: &[String]) -> Result<()> {
         }
 
         let order = (0..rows).map(|n| if edge == Edge::North { n } else { rows - 1 - n });
-        let mut mapper = Mapper::new(width as usize, &suns, &list_parks(&mut parks, order.clone())?)?;
+        let begin = if has_effects { Mapper::with_effects } else { Mapper::new };
+        let mut mapper = begin(width as usize, &suns, &list_parks(&mut parks, order.clone())?)?;
         for y in order {
             let row = Row {
                 existing: existing.read(y, i32::from_le_bytes)?,
@@ -100,7 +116,7 @@ fn run(args: &[String]) -> Result<()> {
 
     // This comes first, so that neither the rasters nor the next run wait for whoever reads the CSV.
     outputs.publish()?;
-    Ok(print(&totals)?)
+    Ok(if has_effects { print_effects(&totals) } else { print(&totals) }?)
 }
 
 fn number<T: FromStr + PartialOrd + Display>(name: &str, text: &str, range: RangeInclusive<T>) -> Result<T> {
@@ -123,13 +139,26 @@ fn list_parks(parks: &mut Raster, order: impl Iterator<Item = u64>) -> io::Resul
 fn print(totals: &BTreeMap<u32, Totals>) -> io::Result<()> {
     let mut out = io::stdout().lock();
     writeln!(out, "park,cells,changed_cells,before,after,lost,gained,shares")?;
-    for (park, Totals { cells, changed_cells, before, after, lost, gained, shares }) in totals {
+    for (park, Totals { cells, changed_cells, before, after, lost, gained, shares, .. }) in totals {
         let shares: Vec<_> = shares.iter().map(|(proposal, lost)| format!("{proposal}={lost}")).collect();
         writeln!(
             out,
             "{park},{cells},{changed_cells},{before},{after},{lost},{gained},{}",
             shares.join(" ")
         )?;
+    }
+
+    Ok(())
+}
+
+fn print_effects(totals: &BTreeMap<u32, Totals>) -> io::Result<()> {
+    let mut out = io::stdout().lock();
+    writeln!(out, "park,proposal,park_before,park_lost,share,alone,spared")?;
+    for (park, Totals { before, lost, effects, .. }) in totals {
+        // What one sweep spares, the other may cost, so a day's figures can all be 0.
+        for (proposal, [share, alone, spared]) in effects.iter().filter(|(_, figures)| **figures != [0; 3]) {
+            writeln!(out, "{park},{proposal},{before},{lost},{share},{alone},{spared}")?;
+        }
     }
 
     Ok(())

@@ -4,13 +4,12 @@ use std::{fs, process::Command};
 
 const SIDE: usize = 41;
 
-/// Writes a flat, square map. `cell` gives each cell's proposed height, proposal and park.
-fn flat_map(name: &str, side: usize, cell: impl Fn(usize, usize) -> [u32; 3]) -> PathBuf {
+/// Writes a map. `cell` gives each cell's existing height, proposed height, proposal and park.
+fn map(name: &str, width: usize, rows: usize, cell: impl Fn(usize, usize) -> [i32; 4]) -> PathBuf {
     let folder = PathBuf::from(env!("CARGO_TARGET_TMPDIR")).join(name);
     fs::create_dir_all(&folder).unwrap();
-    fs::write(folder.join("existing.i32"), vec![0; 4 * side * side]).unwrap();
-    for (layer, name) in ["proposed.i32", "proposals.u32", "parks.u32"].iter().enumerate() {
-        let bytes = (0..side * side).flat_map(|i| cell(i % side, i / side)[layer].to_le_bytes());
+    for (layer, name) in ["existing.i32", "proposed.i32", "proposals.u32", "parks.u32"].iter().enumerate() {
+        let bytes = (0..width * rows).flat_map(|i| cell(i % width, i / width)[layer].to_le_bytes());
         fs::write(folder.join(name), bytes.collect::<Vec<_>>()).unwrap();
     }
 
@@ -20,9 +19,9 @@ fn flat_map(name: &str, side: usize, cell: impl Fn(usize, usize) -> [u32; 3]) ->
 /// A flat map of 1 m cells, with a 10 m tower proposed in its middle, between park 1 to the north and
 /// park 2 to the south.
 fn tower_map(name: &str) -> PathBuf {
-    flat_map(name, SIDE, |x, y| {
-        let tower = u32::from((19..22).contains(&x) && (19..22).contains(&y));
-        [10_000 * tower, 7 * tower, u32::from(y < 19) + 2 * u32::from(y > 21)]
+    map(name, SIDE, SIDE, |x, y| {
+        let tower = i32::from((19..22).contains(&x) && (19..22).contains(&y));
+        [0, 10_000 * tower, 7 * tower, i32::from(y < 19) + 2 * i32::from(y > 21)]
     })
 }
 
@@ -90,7 +89,7 @@ fn an_equinox_shadow_at_45_degrees_reaches_as_far_north_as_the_tower_is_high() {
 #[test]
 fn a_tower_that_covers_a_park_takes_all_its_sunlight() {
     let is_park = |x, y| (20..80).contains(&x) && (20..80).contains(&y);
-    let folder = flat_map("built_over", 100, |x, y| if is_park(x, y) { [60_000, 7, 1] } else { [0; 3] });
+    let folder = map("built_over", 100, 100, |x, y| if is_park(x, y) { [0, 60_000, 7, 1] } else { [0; 4] });
 
     // Day 172 takes both sweeps.
     for (day, daylight, line) in [
@@ -121,4 +120,75 @@ fn bad_input_is_explained() {
 
     fs::write(folder.join("parks.u32"), vec![0; 4 * SIDE]).unwrap();
     assert_eq!(run(&folder, "41 1000 0 1").unwrap_err(), "the four rasters aren't the same size\n");
+}
+
+/// Runs the job with effects, and returns the lines under the heading.
+fn effects(folder: &Path, args: &str) -> Vec<String> {
+    let csv = run(folder, &format!("{args} --effects")).unwrap();
+    assert_eq!(csv.lines().next(), Some("park,proposal,park_before,park_lost,share,alone,spared"));
+    csv.lines().skip(1).map(String::from).collect()
+}
+
+#[test]
+fn refusing_the_tall_tower_spares_little_of_its_share() {
+    let folder = map("three_towers", 300, 150, |x, y| match (x, y) {
+        (100..=199, 0..=59) => [0, 0, 0, 1],
+        (130..=169, 105..=129) => [0, 150_000, 1, 0],
+        (130..=169, 70..=94) => [0, 60_000, 2, 0],
+        (210..=239, 0..=29) => [0, 40_000, 3, 0],
+        _ => [0; 4],
+    });
+
+    let equinox = [
+        "1,1,4320000,1311945,578040,578040,63780",
+        "1,2,4320000,1311945,484860,999120,484860",
+        "1,3,4320000,1311945,249045,249045,249045",
+    ];
+    let both_sweeps = [
+        "1,1,5940000,1126815,243300,243300,116790",
+        "1,2,5940000,1126815,176490,303000,176490",
+        "1,3,5940000,1126815,707025,707025,707025",
+    ];
+
+    let rasters = || ["before.u32", "after.u32", "lost.u32"].map(|name| cells(&folder, name));
+    for (args, lines) in [("300 1000 51.5 80", equinox), ("300 1000 51.5 172", both_sweeps)] {
+        assert_eq!(effects(&folder, args), lines);
+        let with_effects = rasters();
+        run(&folder, args).unwrap();
+        assert!(rasters() == with_effects);
+    }
+}
+
+#[test]
+fn with_no_effects_there_is_only_the_heading() {
+    assert!(effects(&tower_map("no_effects"), "41 1000 85 355").is_empty());
+}
+
+#[test]
+fn a_proposal_is_left_out_if_its_two_sweeps_cancel() {
+    // The midnight sun circles a park that proposal 6 sinks. Proposal 2 builds a low wall to its north.
+    let (wall, pit) = ([0, 400, 2, 0], [0, -400, 6, 1]);
+    let lines = |south| effects(&map("cancel", 1, 3, |_, y| [wall, pit, south][y]), "1 1000 90 172");
+    assert_eq!(lines([0; 4]), ["1,2,1440,210,0,0,210", "1,6,1440,210,210,0,210"]);
+
+    // If it also takes down the same wall to the south, refusing it only moves the shade.
+    assert_eq!(lines([400, 0, 2, 0]), ["1,6,1440,210,210,210,210"]);
+}
+
+#[test]
+fn only_the_last_argument_may_ask_for_effects() {
+    let folder = tower_map("usage");
+    for args in [
+        "41 1000 0 1 --effect",
+        "41 1000 0 1 ",
+        "41 1000 0 1 --effects --effects",
+        "41 1000 0 1 --effects 1",
+        "--effects 41 1000 0 1",
+        "41 1000 0 --effects",
+    ] {
+        assert_eq!(
+            run(&folder, args).unwrap_err(),
+            "usage: shadow_job FOLDER WIDTH CELL_MM LATITUDE DAY_OF_YEAR [--effects]\n"
+        );
+    }
 }
