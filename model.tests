@@ -1,6 +1,6 @@
 // A slow, plain model. It holds the whole map, and looks from each cell toward each sun.
 
-import ./account { Report, Share }
+import ./account { Effect, Report, Share }
 import ./row { Light, ParkId, ProposalId, Row }
 import ./sun { Sun }
 
@@ -126,4 +126,34 @@ pub fn report_on(rows: [Row], suns: [Sun], park: ParkId) -> Report {
   }
 
   report
+}
+
+// Keeps the cells of some proposals at their existing heights.
+fn leave_out(rows: [Row], is_left_out: fn(ProposalId) -> Bool) -> List<Row> {
+  var revised = copy rows
+  for edit row in revised {
+    for x, proposal in row.proposals {
+      if is_left_out(proposal) { row.proposed[x] = row.existing[x] }
+    }
+  }
+
+  revised
+}
+
+// Takes two more runs for each proposal. `run` returns a map's reports, in any fixed order.
+pub fn reports_with_effects(rows: [Row], run: fn([Row]) -> List<Report>) -> List<Report> {
+  var reports = run(rows)
+  for proposal in Set.of(rows.flat_map(row => row.proposals)).keys().sorted() {
+    alone = run(leave_out(rows, other => other != proposal))
+    without = run(leave_out(rows, other => other == proposal))
+    for i, edit report in reports {
+      share = report.shares.first_where(share => share.proposal == proposal)?.lost else 0
+      spared = report.lost - without[i].lost
+      if (share, alone[i].lost, spared) != (0, 0, 0) {
+        report.effects.push(Effect { proposal, share, alone: alone[i].lost, spared })
+      }
+    }
+  }
+
+  reports
 }

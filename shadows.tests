@@ -547,3 +547,78 @@ test "any number of proposals may shade one cell" {
     expect effect == (u32(0xffff_ffff - 299 + i), if i == 0 { 60 } else { 0 }, 60, 0)
   }
 }
+
+// Gives each cell of a proposal one of many numbers, so that long lists of them overlap.
+fn with_many_proposals(take rows: List<Row>, edit rng: random.Rng) -> List<Row> {
+  count = 1 + rng.below(12)
+  for edit row in rows {
+    for edit proposal in row.proposals {
+      if proposal != 0 { proposal = u32(1 + rng.below(count)) }
+    }
+  }
+
+  rows
+}
+
+test "each proposal's effects are what the model gives with proposals left out" (seed: u64) {
+  var rng = random.new(seed)
+  (rows, suns) = (with_many_proposals(random_city(edit rng), edit rng), random_suns(edit rng))
+  actual = reports_with_effects(rows, suns)
+  expect actual == model.reports_with_effects(rows, map => {
+    actual.map(report => model.report_on(map, suns, report.park))
+  })
+}
+
+test "effects are those of separate sweeps, for any sun and any heights" (
+  sun: Sun,
+  heights: [[Height; 4]; 4],
+) {
+  rows = List.filled_by(4, y => Row {
+    existing: copy heights[y][..],
+    proposed: heights[y].reversed(),
+    proposals: List.filled_by(4, x => u32(1 + (x + y) % 3)),
+    parks: [0, 1, 1, 2],
+  })
+
+  expect reports_with_effects(rows, [sun])
+    == model.reports_with_effects(rows, map => reports(map, [sun]))
+}
+
+test "asking for effects changes nothing else, and not asking lists none" (seed: u64) {
+  var rng = random.new(seed)
+  (rows, suns) = (random_city(edit rng), random_suns(edit rng))
+  var asked = outputs_with_effects(rows, suns)
+  for edit output in asked {
+    for edit report in output.passed { report.effects = [] }
+  }
+
+  expect asked == outputs(rows, suns)
+}
+
+test "if nothing is lowered, a share is between what's spared and what's taken alone" (seed: u64) {
+  var rng = random.new(seed)
+  (rows, suns) = (without_demolitions(random_city(edit rng)), random_suns(edit rng))
+  for report in reports_with_effects(rows, suns) {
+    for effect in report.effects { expect 0 <= effect.spared <= effect.share <= effect.alone }
+  }
+}
+
+test "a sweep with effects refuses the same calls, and a refused row leaves no shadow" {
+  park = Park { id: 5, last_row: 1 }
+  expect Mapper.with_effects(1, [noon], [park, park]) fails :duplicate_park(park: 5)
+  expect Mapper.with_effects(
+    1,
+    [noon, Sun { ..noon, minutes: max_minutes }],
+    [],
+  ) fails :more_than_a_year
+
+  var mapper = Mapper.with_effects(1, [noon], [park, Park { id: 6, last_row: 1 }])
+  _ = mapper.push(site(0, 1500, 1))
+  expect mapper.push(row_of([0, 0], [9, 9])) fails :wrong_width(expected: 1)
+  expect mapper.push(cell_of(5, 0, 9000, 0)) fails :change_without_proposal(column: 0)
+  expect mapper.push(cell_of(9, 0, 9000, 2)) fails :stray_park(column: 0, park: 9)
+  expect mapper.push(lawn).passed.map(report => report.effects)
+    == [[Effect { proposal: 1, share: 60, alone: 60, spared: 60 }], []]
+  expect mapper.push(lawn) fails :stray_park(column: 0, park: 5)
+  mapper.finish()
+}

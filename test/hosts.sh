@@ -29,3 +29,15 @@ awk -F '[,= ]' '
 
 # Figures can add up and still be wrong, so they're also set beside a model.
 STRIP="$city" cargo test --offline --quiet --release --test model -- --ignored
+
+# With effects, the strip has the same rasters, figures and shares. Nothing in it is lowered, so
+# each share is between what's spared and what's taken alone.
+rasters=$(cksum "$city"/*.u32)
+cargo run --offline --quiet --release "$city" 20000 1000 51.5 172 --effects > "$city/effects.csv"
+test "$(cksum "$city"/*.u32)" = "$rasters"
+test "$(awk -F , 'NR > 1 && $5 > 0 { print $1, $2, $3, $4, $5 }' "$city/effects.csv")" = \
+  "$(awk -F '[,= ]' 'NR > 1 { for (i = 8; i < NF; i += 2) print $1, $i, $4, $6, $(i + 1) }' "$city/parks.csv")"
+awk -F , '
+  NR > 1 && !(0 <= $7 && $7 <= $5 && $5 <= $6) { print "wrong: " $0; is_wrong = 1 }
+  END { exit is_wrong }
+' "$city/effects.csv"

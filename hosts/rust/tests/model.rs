@@ -5,7 +5,7 @@
 mod solar;
 
 use solar::Edge;
-use std::collections::BTreeMap;
+use std::collections::{BTreeMap, BTreeSet};
 use std::path::{Path, PathBuf};
 use std::{env, fs, process::Command};
 use stet_shadows::Sun;
@@ -42,6 +42,11 @@ struct Figures {
 fn read(folder: &Path, name: &str) -> Vec<i32> {
     let bytes = fs::read(folder.join(name)).unwrap();
     bytes.chunks(4).map(|cell| i32::from_le_bytes(cell.try_into().unwrap())).collect()
+}
+
+fn write(folder: &Path, name: &str, cells: &[i32]) {
+    fs::write(folder.join(name), cells.iter().flat_map(|cell| cell.to_le_bytes()).collect::<Vec<_>>())
+        .unwrap();
 }
 
 impl City {
@@ -193,21 +198,26 @@ fn draw_city(folder: &Path, width: usize, depth: usize, mut seed: u64) {
     fs::create_dir_all(folder).unwrap();
     let names = ["existing.i32", "proposed.i32", "proposals.u32", "parks.u32"];
     for (name, cells) in names.iter().zip([existing, proposed, proposals, parks]) {
-        fs::write(folder.join(name), cells.iter().flat_map(|cell| cell.to_le_bytes()).collect::<Vec<_>>())
-            .unwrap();
+        write(folder, name, &cells);
     }
+}
+
+/// Runs the job, and returns its CSV.
+fn run(folder: &Path, width: usize, options: &[&str]) -> String {
+    let args = [width.to_string(), "1000".into(), LATITUDE.to_string(), DAY.to_string()];
+    let mut job = Command::new(env!("CARGO_BIN_EXE_shadow_job"));
+    let output = job.arg(folder).args(args).args(options).output().unwrap();
+    assert!(output.status.success());
+    String::from_utf8(output.stdout).unwrap()
 }
 
 fn check_drawn_city(name: &str, width: usize, depth: usize, seed: u64) {
     let folder = PathBuf::from(env!("CARGO_TARGET_TMPDIR")).join(name);
     draw_city(&folder, width, depth, seed);
-    let args = [width.to_string(), "1000".into(), LATITUDE.to_string(), DAY.to_string()];
-    let output = Command::new(env!("CARGO_BIN_EXE_shadow_job")).arg(&folder).args(args).output().unwrap();
-    assert!(output.status.success());
+    let csv = run(&folder, width, &[]);
 
     let city = City::read(&folder, width);
     city.check_rasters(&folder, 0..width * depth);
-    let csv = String::from_utf8(output.stdout).unwrap();
     assert_eq!(csv.lines().next(), Some("park,cells,changed_cells,before,after,lost,gained,shares"));
     let lines: Vec<_> = csv.lines().skip(1).collect();
     let model: Vec<_> =
@@ -227,6 +237,58 @@ fn every_cell_and_park_of_a_wide_city_is_the_models() {
 #[test]
 fn every_cell_and_park_of_a_long_city_is_the_models() {
     check_drawn_city("long", 37, 3000, 2);
+}
+
+/// Runs the job twice more for each proposal, as a planner would have to without `--effects`.
+#[test]
+fn a_drawn_citys_effects_are_those_of_separate_runs() {
+    let (folder, width) = (PathBuf::from(env!("CARGO_TARGET_TMPDIR")).join("effects"), 151);
+    draw_city(&folder, width, 120, 3);
+
+    // One more proposal sinks half the parks, since it takes that for `spared` to be negative.
+    let mut city = City::read(&folder, width);
+    for cell in (0..city.parks.len()).filter(|&cell| city.parks[cell] % 2 == 1) {
+        (city.proposed[cell], city.proposals[cell]) = (city.existing[cell] - 3000, 1000);
+    }
+
+    write(&folder, "proposed.i32", &city.proposed);
+    write(&folder, "proposals.u32", &city.proposals);
+    let csv = run(&folder, width, &["--effects"]);
+    city.check_rasters(&folder, 0..city.existing.len());
+
+    // Each park's `lost`, in the order of their numbers.
+    let losses = |is_built: &dyn Fn(i32) -> bool| -> Vec<i64> {
+        let heights =
+            |cell: usize| if is_built(city.proposals[cell]) { &city.proposed } else { &city.existing };
+        let proposed: Vec<_> = (0..city.existing.len()).map(|cell| heights(cell)[cell]).collect();
+        write(&folder, "proposed.i32", &proposed);
+        let lost = |line: &str| line.split(',').nth(5).unwrap().parse().unwrap();
+        run(&folder, width, &[]).lines().skip(1).map(lost).collect()
+    };
+
+    let runs: Vec<_> = BTreeSet::from_iter(&city.proposals)
+        .into_iter()
+        .map(|&id| (id, losses(&|other| other == id), losses(&|other| other != id)))
+        .collect();
+
+    let mut expected = Vec::new();
+    for (i, (park, cells)) in city.cells_by_park().iter().enumerate() {
+        let mut figures = Figures::default();
+        cells.iter().for_each(|&cell| city.add_cell(cell, &mut figures));
+        let Figures { before, lost, shares, .. } = figures;
+        for (id, alone, without) in &runs {
+            let (share, alone, spared) = (*shares.get(id).unwrap_or(&0), alone[i], lost - without[i]);
+            if [share, alone, spared] != [0; 3] {
+                expected.push(format!("{park},{id},{before},{lost},{share},{alone},{spared}"));
+            }
+        }
+    }
+
+    assert_eq!(csv.lines().skip(1).collect::<Vec<_>>(), expected);
+
+    // The city has to have a proposal that's hidden, and one whose refusal would cost a park.
+    assert!(expected.iter().any(|line| line.split(',').nth(4) == Some("0")));
+    assert!(expected.iter().any(|line| line.contains('-')));
 }
 
 /// The model is too slow for all ten million cells, so it takes a sample of them and of the parks.
