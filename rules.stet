@@ -4,7 +4,17 @@
 import ./row { Light, ParkId, ProposalId, Row, no_park, no_proposal }
 import ./sun { Sun, max_height }
 
-pub type City = existing | proposed
+// In the last two, some proposals are left out, which keeps their cells at their existing heights.
+pub type City = existing | proposed | only(ProposalId) | without(ProposalId)
+
+pub spec fn City.builds(self, proposal: Int) -> Bool {
+  match self {
+    :existing => false
+    :proposed => true
+    :only(built) => proposal == built
+    :without(refused) => proposal != refused
+  }
+}
 
 // Whether each of the row's lists has this width, and each change of height has a proposal.
 pub spec fn is_well_formed(row: Row, width: Int) -> Bool {
@@ -27,9 +37,10 @@ pub spec fn height(rows: [Row], city: City, x: Int) -> Int {
   claim -max_height <= result <= max_height
 
   row = rows.last() else return 0
-  match city {
-    :existing => row.existing.get(x) else 0
-    :proposed => row.proposed.get(x) else 0
+  if city.builds(proposal_at(rows, x)) {
+    row.proposed.get(x) else 0
+  } else {
+    row.existing.get(x) else 0
   }
 }
 
