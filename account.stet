@@ -87,6 +87,34 @@ pub spec fn Report.is_right(self, rows: [Row], suns: [Sun]) -> Bool {
     }
 }
 
+// Whether the report's effects are those on all its park's cells in these rows. Each proposal with
+// a figure that isn't 0 is listed once, in order, and no other is.
+pub spec fn Report.has_right_effects(self, rows: [Row], suns: [Sun]) -> Bool {
+  (every effect in @effects {
+    (effect.share, effect.alone, effect.spared) == figures_of(effect.proposal, @park, rows, suns)
+  })
+    and (every i in 1..@effects.size { @effects[i - 1].proposal < @effects[i].proposal })
+    and every proposal: ProposalId {
+      has_effect = figures_of(proposal, @park, rows, suns) != (0, 0, 0)
+      @effects.count(effect => effect.proposal == proposal) == Int(has_effect)
+    }
+}
+
+// A proposal's share of a park's loss, what it takes alone, and what leaving it out would spare.
+pub spec fn figures_of(
+  proposal: ProposalId,
+  park: ParkId,
+  rows: [Row],
+  suns: [Sun],
+) -> (Int, Int, Int) {
+  (
+    rules.park_total(rows, suns, park, :charged_to(proposal)),
+    rules.park_loss(rows, :only(proposal), suns, park),
+    rules.park_loss(rows, :proposed, suns, park)
+      - rules.park_loss(rows, :without(proposal), suns, park),
+  )
+}
+
 spec fn is_in_order(shares: [Share]) -> Bool {
   every i in 1..shares.size { shares[i - 1].proposal < shares[i].proposal }
 }
@@ -152,7 +180,7 @@ pub fn Account.report(self, park: ParkId) -> Report {
     and result.lost == @total(:lost)
     and result.gained == @total(:gained)
   claim every share in result.shares { share.lost == @total(:charged_to(share.proposal)) }
-  claim is_in_order(result.shares)
+  claim is_in_order(result.shares) and result.effects.is_empty()
   claim every proposal: ProposalId {
     result.shares.count(share => share.proposal == proposal)
       == Int(@total(:charged_to(proposal)) > 0)

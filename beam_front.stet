@@ -29,8 +29,7 @@ pub fn BeamFront.new(sun: Sun, width: Size) -> BeamFront {
 
 // Carries the beams onto the next row, which is row number `y`.
 pub fn BeamFront.advance(edit self, row: Row, y: Size) {
-  require row.has_width(@beams.size)
-  proved require y == @rows.size
+  proved require row.has_width(@beams.size), y == @rows.size
   claim @sun == old @sun and @beams.size == old @beams.size and @rows == old @rows + [row]
 
   if @sun.is_sideways() { @carry_sideways(row) } else { @carry_forward(row, @sun.step(y)) }

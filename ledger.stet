@@ -137,6 +137,7 @@ pub fn Ledger.close_row(
 ) -> List<Report> {
   proved require @is_up_to(rows, suns)
   claim @is_up_to(rows, suns) and every report in result { report.is_right(rows, suns) }
+  claim every report in result { report.effects.is_empty() }
   claim every id: ParkId {
     result.count(report => report.park == id) == Int((old self).ends_in(id, y))
   }

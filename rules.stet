@@ -202,6 +202,59 @@ pub spec fn park_total(rows: [Row], suns: [Sun], park: ParkId, measure: Measure)
     + row_total(rows, suns, park, measure, row.parks.size)
 }
 
+// What a cell would lose of one sun, if this city were the one proposed.
+pub spec fn loss_in(rows: [Row], city: City, sun: Sun, x: Int) -> Int {
+  if is_lit(rows, :existing, sun, x) and not is_lit(rows, city, sun, x) { sun.minutes } else { 0 }
+}
+
+pub spec fn cell_loss(rows: [Row], city: City, suns: [Sun], x: Int) -> Int {
+  suns.sum(sun => loss_in(rows, city, sun, x))
+}
+
+// The same for a park's cells in the last row, up to but not including column `end`.
+pub spec fn row_loss(rows: [Row], city: City, suns: [Sun], park: ParkId, end: Int) -> Int {
+  decreases max(end, 0)
+
+  row = rows.last() else return 0
+  if end <= 0 { return 0 }
+  cell = if row.parks.get(end - 1) == park { cell_loss(rows, city, suns, end - 1) } else { 0 }
+  row_loss(rows, city, suns, park, end - 1) + cell
+}
+
+pub spec fn park_loss(rows: [Row], city: City, suns: [Sun], park: ParkId) -> Int {
+  row = rows.last() else return 0
+  park_loss(rows[..rows.size - 1], city, suns, park)
+    + row_loss(rows, city, suns, park, row.parks.size)
+}
+
+// If a cell keeps its height and its sunlight, it keeps that sunlight whichever proposals are left
+// out. So the code needn't look at it.
+pub proof fn an_untouched_cell_loses_nothing(rows: [Row], city: City, suns: [Sun], x: Int) {
+  require height(rows, :proposed, x) == height(rows, :existing, x), loss(rows, suns, x) == 0
+  claim cell_loss(rows, city, suns, x) == 0
+
+  prove every sun in suns { loss_in(rows, city, sun, x) <= loss_of(rows, sun, x) } by {
+    leaving_out_makes_no_new_block(rows, city, sun, x, height(rows, :existing, x))
+  }
+}
+
+pub proof fn leaving_out_makes_no_new_block(rows: [Row], city: City, sun: Sun, x: Int, level: Int) {
+  decreases (rows.size, max(step_into(rows, sun, x) + 1, 0))
+  claim if is_blocked(rows, city, sun, x, level) {
+    is_blocked(rows, :existing, sun, x, level) or is_blocked(rows, :proposed, sun, x, level)
+  }
+
+  if is_on_map(rows, x) {
+    leaving_out_makes_no_new_block(
+      sunward_rows(rows, sun, x),
+      city,
+      sun,
+      sunward_column(rows, sun, x),
+      level + rise(rows, sun, x),
+    )
+  }
+}
+
 // So the code can work out what's gained from the other three, and needn't add it up.
 pub proof fn a_cell_balances(rows: [Row], suns: [Sun], x: Int) {
   claim sunlight(rows, :proposed, suns, x)
@@ -333,5 +386,35 @@ pub proof fn raising_never_unblocks(
       sunward_column(low, sun, x),
       level + rise(low, sun, x),
     )
+  }
+}
+
+pub proof fn charges_are_not_negative(
+  rows: [Row],
+  suns: [Sun],
+  park: ParkId,
+  proposal: ProposalId,
+) {
+  decreases rows.size
+  claim park_total(rows, suns, park, :charged_to(proposal)) >= 0
+
+  if rows.last() is some(row) {
+    charges_are_not_negative(rows[..rows.size - 1], suns, park, proposal)
+    row_charges_are_not_negative(rows, suns, park, proposal, row.parks.size)
+  }
+}
+
+proof fn row_charges_are_not_negative(
+  rows: [Row],
+  suns: [Sun],
+  park: ParkId,
+  proposal: ProposalId,
+  end: Int,
+) {
+  decreases max(end, 0)
+  claim row_total(rows, suns, park, :charged_to(proposal), end) >= 0
+
+  if end > 0 {
+    row_charges_are_not_negative(rows, suns, park, proposal, end - 1)
   }
 }

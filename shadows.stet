@@ -70,6 +70,13 @@ pub type Mapper {
   claim front.all_follow(@fronts, @suns, @rows, @width)
   claim rules.is_map(@rows, @width) and has_distinct_ids(@parks)
   claim @ledger.is_up_to(@rows, @suns) and @ledger.awaits(@parks, @rows_done)
+  claim if @study is some(study) {
+    study.is_up_to(@rows, @suns, @width)
+      and every id: ParkId { study.is_open(id) == @ledger.is_open(id) }
+  }
+
+// Whether the caller asked for effects.
+spec fn Mapper.has_effects(self) -> Bool { @study is not none }
 
 // Begins a sweep over a map that's `width` cells wide. Nothing outside the map casts a shadow.
 export fn Mapper.new(width: Size, suns: [Sun], parks: [Park]) -> Mapper fails SetupError {
@@ -80,6 +87,7 @@ export fn Mapper.new(width: Size, suns: [Sun], parks: [Park]) -> Mapper fails Se
       and result.suns == suns
       and result.parks == parks
       and result.rows.size == 0
+      and not result.has_effects()
   }
 
   if suns.sum(sun => i128(sun.minutes)) > max_minutes { fail :more_than_a_year }
@@ -103,6 +111,16 @@ export fn Mapper.new(width: Size, suns: [Sun], parks: [Park]) -> Mapper fails Se
 
 // Begins a sweep as `new` does, but one whose reports also list each proposal's effects.
 export fn Mapper.with_effects(width: Size, suns: [Sun], parks: [Park]) -> Mapper fails SetupError {
+  claim never panics
+  claim succeeds == (suns.sum(sun => sun.minutes) <= max_minutes and has_distinct_ids(parks))
+  claim if succeeds {
+    result.width == width
+      and result.suns == suns
+      and result.parks == parks
+      and result.rows.size == 0
+      and result.has_effects()
+  }
+
   Mapper { ..Mapper(width, suns, parks), study: Study(width, suns, parks) }
 }
 
@@ -123,11 +141,22 @@ export fn Mapper.push(edit self, row: Row) -> Output fails RowError {
       and @suns == old @suns
       and @parks == old @parks
       and @width == old @width
+      and @has_effects() == (old self).has_effects()
   }
 
   claim if succeeds { rules.is_light_on(result.light, @rows, @suns, @width) }
   claim if succeeds {
     every report in result.passed { report.park != no_park and report.is_right(@rows, @suns) }
+  }
+
+  claim if succeeds {
+    every report in result.passed {
+      if @has_effects() {
+        report.has_right_effects(@rows, @suns)
+      } else {
+        report.effects.is_empty()
+      }
+    }
   }
 
   // A park is reported once, with its last row.
@@ -153,8 +182,8 @@ export fn Mapper.push(edit self, row: Row) -> Output fails RowError {
   @ledger.add_row(row, light, @fronts, @suns, @rows)
   var passed = @ledger.close_row(y, @suns, @rows)
   if edit @study is some(study) {
-    study.add_row(row, y, light)
-    study.close(edit passed)
+    study.add_row(row, y, light, @suns, @rows)
+    study.close(edit passed, @suns, @rows)
   }
 
   @rows_done = Size.of(y + 1) else count_is_full()

@@ -4,7 +4,8 @@
 import ./account { Report }
 import ./beam_front { BeamFront }
 import ./ledger { Park }
-import ./row { Light, ParkId, Row, no_park }
+import ./row { Light, ParkId, ProposalId, Row, no_park }
+import ./rules { cell_loss, park_loss, row_loss }
 import ./sun { Sun }
 import ./tally { Tally }
 
@@ -13,8 +14,26 @@ pub type Study {
   // A tally for each park that the sweep hasn't passed yet.
   tallies: Map<ParkId, Tally>,
 }
+  claim not @tallies.has(no_park)
+
+pub spec fn Study.is_open(self, park: ParkId) -> Bool { @tallies.has(park) }
+
+// Whether the fronts have been carried over these rows, and each tally holds its park's totals.
+pub spec fn Study.is_up_to(self, rows: [Row], suns: [Sun], width: Int) -> Bool {
+  all_follow(@fronts, suns, rows, width)
+    and every park, tally in @tallies { tally.is_up_to(rows, suns, park) }
+}
+
+spec fn all_follow(fronts: [BeamFront], suns: [Sun], rows: [Row], width: Int) -> Bool {
+  fronts.size == suns.size and every i, front in fronts {
+    front.sun == suns[i] and front.rows == rows and front.beams.size == width
+  }
+}
 
 pub fn Study.new(width: Size, suns: [Sun], parks: [Park]) -> Study {
+  claim result.is_up_to([], suns, width)
+  claim every id: ParkId { result.is_open(id) == parks.any(park => park.id == id) }
+
   Study {
     fronts: suns.map(sun => BeamFront(sun, width)),
     tallies: Map.of(parks, park => (park.id, Tally())),
@@ -22,24 +41,143 @@ pub fn Study.new(width: Size, suns: [Sun], parks: [Park]) -> Study {
 }
 
 // Takes row number `y`, with the light that it gets, and adds its cells to their parks.
-pub fn Study.add_row(edit self, row: Row, y: Size, light: Light) {
-  @fronts.parallel_each((_, edit front) => front.advance(row, y))
+pub fn Study.add_row(
+  edit self,
+  row: Row,
+  y: Size,
+  light: Light,
+  suns: ProofOnly<List<Sun>>,
+  rows: ProofOnly<List<Row>>,
+) {
+  spec earlier = rows[..rows.size - 1]
+
+  proved require rows.last() == row, y == rows.size - 1, row.has_width(row.existing.size)
+  proved require rules.is_light_on(light, rows, suns, row.existing.size)
+  proved require @is_up_to(earlier, suns, row.existing.size)
+  proved require every id in row.parks { id == no_park or @is_open(id) }
+  claim @is_up_to(rows, suns, row.existing.size)
+  claim every id: ParkId { @is_open(id) == (old self).is_open(id) }
+
+  prove rows == earlier + [row]
+  advance_all(edit @fronts, row, y, suns, proof_only(earlier))
 
   for x, park in row.parks {
+    invariant every id: ParkId { @tallies.has(id) == (old @tallies).has(id) }
+    invariant every id, tally in @tallies {
+      every proposal: ProposalId {
+        tally.alone(proposal)
+            == park_loss(earlier, :only(proposal), suns, id)
+              + row_loss(rows, :only(proposal), suns, id, x)
+          and tally.spared(proposal)
+            == park_loss(earlier, :proposed, suns, id)
+              + row_loss(rows, :proposed, suns, id, x)
+              - park_loss(earlier, :without(proposal), suns, id)
+              - row_loss(rows, :without(proposal), suns, id, x)
+      }
+    }
+
     if park == no_park { continue }
 
     // Leaving proposals out can't cost such a cell anything, and most cells are like that.
-    if light.lost[x] == 0 and row.proposed[x] == row.existing[x] { continue }
+    if light.lost[x] == 0 and row.proposed[x] == row.existing[x] {
+      prove every city: rules.City { cell_loss(rows, city, suns, x) == 0 } by {
+        rules.an_untouched_cell_loses_nothing(rows, city, suns, x)
+      }
+
+      continue
+    }
 
     edit tally = @tallies.get(park) else panic("a row with a stray cell is refused")
-    for front in @fronts { tally.add_sun(front.beams[x], row, x, front.sun.minutes) }
+    add_cell(edit tally, @fronts, row, x, suns, rows)
+  }
+}
+
+fn advance_all(
+  edit fronts: [BeamFront],
+  row: Row,
+  y: Size,
+  suns: ProofOnly<List<Sun>>,
+  rows: ProofOnly<List<Row>>,
+) {
+  proved require row.has_width(row.existing.size), y == rows.size
+  proved require all_follow(fronts, suns, rows, row.existing.size)
+  claim all_follow(fronts, suns, rows + [row], row.existing.size)
+
+  fronts.parallel_each((_, edit front) => front.advance(row, y))
+}
+
+// Adds the cell in column `x` of the row that the fronts have just reached.
+fn add_cell(
+  edit tally: Tally,
+  fronts: [BeamFront],
+  row: Row,
+  x: Size,
+  suns: ProofOnly<List<Sun>>,
+  rows: ProofOnly<List<Row>>,
+) {
+  proved require rows.last() == row, row.has_width(row.existing.size), x < row.existing.size
+  proved require row.parks[x] != no_park, all_follow(fronts, suns, rows, row.existing.size)
+  claim every proposal: ProposalId {
+    tally.alone(proposal) == (old tally).alone(proposal) + cell_loss(rows, :only(proposal), suns, x)
+      and tally.spared(proposal)
+        == (old tally).spared(proposal)
+          + cell_loss(rows, :proposed, suns, x)
+          - cell_loss(rows, :without(proposal), suns, x)
+  }
+
+  for i, front in fronts {
+    invariant every proposal: ProposalId {
+      tally.alone(proposal)
+          == (old tally).alone(proposal) + cell_loss(rows, :only(proposal), suns[..i], x)
+        and tally.spared(proposal)
+          == (old tally).spared(proposal)
+            + cell_loss(rows, :proposed, suns[..i], x)
+            - cell_loss(rows, :without(proposal), suns[..i], x)
+    }
+
+    tally.add_sun(front.beams[x], front.sun, row, x, rows)
   }
 }
 
 // Closes the tallies of the parks that have been passed, and puts their effects in their reports.
-pub fn Study.close(edit self, edit reports: [Report]) {
-  for edit report in reports {
-    tally = @tallies.swap_remove(report.park) else panic("a park is only reported once")
-    report.effects = tally.effects(report.shares)
+pub fn Study.close(
+  edit self,
+  edit reports: [Report],
+  suns: ProofOnly<List<Sun>>,
+  rows: ProofOnly<List<Row>>,
+) {
+  proved require every park, tally in @tallies { tally.is_up_to(rows, suns, park) }
+  proved require every report in reports { report.is_right(rows, suns) and @is_open(report.park) }
+  proved require every id: ParkId { reports.count(report => report.park == id) <= 1 }
+  claim identical(@fronts, old @fronts)
+  claim every park, tally in @tallies { tally.is_up_to(rows, suns, park) }
+  claim every id: ParkId {
+    @is_open(id) == ((old self).is_open(id) and not (old reports).any(report => report.park == id))
+  }
+
+  claim reports.map(report => report.park) == (old reports).map(report => report.park)
+  claim every report in reports {
+    report.is_right(rows, suns) and report.has_right_effects(rows, suns)
+  }
+
+  for i in 0..reports.size {
+    invariant every park, tally in @tallies { tally.is_up_to(rows, suns, park) }
+    invariant every id: ParkId {
+      @tallies.has(id)
+        == ((old @tallies).has(id) and not (old reports)[..i].any(report => report.park == id))
+    }
+
+    invariant every j in i..reports.size { identical(reports[j], (old reports)[j]) }
+    invariant every j in 0..i {
+      reports[j].park == (old reports)[j].park
+        and reports[j].is_right(rows, suns)
+        and reports[j].has_right_effects(rows, suns)
+    }
+
+    spec id = reports[i].park
+    prove (old reports).count(report => report.park == id) <= 1
+    prove not (old reports)[..i].any(report => report.park == id)
+    tally = @tallies.swap_remove(reports[i].park) else panic("a park is only reported once")
+    tally.fill_in(edit reports[i], suns, rows)
   }
 }

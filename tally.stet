@@ -1,56 +1,188 @@
 // What each proposal would take from one park alone, and what leaving it out would spare.
 
-import ./account { Effect, Share, count_is_full }
-import ./beam { Beam }
-import ./row { ProposalId, Row }
-import ./sun { Minutes }
+import ./account { Effect, Report, count_is_full }
+import ./beam { Beam, lists }
+import ./row { ParkId, ProposalId, Row, no_park }
+import ./rules { loss_in }
+import ./sun { Sun }
 
 data Figures { share: Int = 0, alone: Int = 0, spared: Int = 0 }
 
-// Only lists the proposals whose shadows have reached the park.
+// Only lists the proposals whose shadows have reached the park. Shares are filled in at the end.
 pub type Tally { figures: Map<ProposalId, Figures> = Map() }
+  claim every _, figures in @figures { figures.share == 0 }
 
-pub fn Tally.new() -> Tally { Tally {} }
+pub spec fn Tally.alone(self, proposal: ProposalId) -> Int { @figures.get(proposal)?.alone else 0 }
+
+pub spec fn Tally.spared(self, proposal: ProposalId) -> Int {
+  @figures.get(proposal)?.spared else 0
+}
+
+// Whether it holds the totals of the park's cells in these rows.
+pub spec fn Tally.is_up_to(self, rows: [Row], suns: [Sun], park: ParkId) -> Bool {
+  every proposal: ProposalId {
+    @alone(proposal) == rules.park_loss(rows, :only(proposal), suns, park)
+      and @spared(proposal)
+        == rules.park_loss(rows, :proposed, suns, park)
+          - rules.park_loss(rows, :without(proposal), suns, park)
+  }
+}
+
+pub fn Tally.new() -> Tally {
+  claim every proposal: ProposalId { result.alone(proposal) == 0 and result.spared(proposal) == 0 }
+
+  Tally {}
+}
 
 // Adds one sun's minutes on the park's cell in column `x`, given the beam that's over it.
-pub fn Tally.add_sun(edit self, beam: Beam, row: Row, x: Size, minutes: Minutes) {
+pub fn Tally.add_sun(
+  edit self,
+  beam: Beam,
+  sun: Sun,
+  row: Row,
+  x: Size,
+  rows: ProofOnly<List<Row>>,
+) {
   require x < row.existing.size, x < row.proposed.size, x < row.proposals.size
+  proved require rows.last() == row, x < row.parks.size, row.parks[x] != no_park
+  proved require beam.is_over(rows, sun, x)
+  claim every proposal: ProposalId {
+    @alone(proposal) == (old self).alone(proposal) + loss_in(rows, :only(proposal), sun, x)
+      and @spared(proposal)
+        == (old self).spared(proposal)
+          + loss_in(rows, :proposed, sun, x)
+          - loss_in(rows, :without(proposal), sun, x)
+  }
 
   (existing, proposed) = (row.existing[x], row.proposed[x])
+  prove every city: rules.City {
+    surface = rules.height(rows, city, x)
+    rules.is_lit(rows, city, sun, x)
+      == (surface <= existing and rules.top(rows, city, sun, x) <= surface)
+  } by {
+    rules.shade_is_below_the_top(rows, city, sun, x, rules.height(rows, city, x))
+  }
+
   if beam.before > existing { return }  // It's in shade today, so it has nothing to lose.
 
-  lost = loss(beam.after, proposed, existing, minutes)
-  for tops in beam.tops {
+  lost = loss(beam.after, proposed, existing, sun)
+  prove every proposal: ProposalId {
+    lists(beam.tops, proposal)
+      or (loss_in(rows, :only(proposal), sun, x) == 0
+        and loss_in(rows, :without(proposal), sun, x) == lost)
+  }
+
+  for i, tops in beam.tops {
+    invariant every proposal: ProposalId {
+      if lists(beam.tops[..i], proposal) {
+        @alone(proposal) == (old self).alone(proposal) + loss_in(rows, :only(proposal), sun, x)
+          and @spared(proposal)
+            == (old self).spared(proposal) + lost - loss_in(rows, :without(proposal), sun, x)
+      } else {
+        @alone(proposal) == (old self).alone(proposal)
+          and @spared(proposal) == (old self).spared(proposal)
+      }
+    }
+
     is_owner = tops.proposal == row.proposals[x]
-    alone = loss(tops.alone, if is_owner { proposed } else { existing }, existing, minutes)
-    without = loss(tops.without, if is_owner { existing } else { proposed }, existing, minutes)
+    alone = loss(tops.alone, if is_owner { proposed } else { existing }, existing, sun)
+    without = loss(tops.without, if is_owner { existing } else { proposed }, existing, sun)
+    prove alone == loss_in(rows, :only(tops.proposal), sun, x)
+    prove without == loss_in(rows, :without(tops.proposal), sun, x)
+    prove not lists(beam.tops[..i], tops.proposal)
     @add(tops.proposal, alone, lost - without)
   }
 }
 
 // What a park's cell that's lit today loses in a city where it has this top and this surface.
-fn loss(top: Int, surface: Int, existing: Int, minutes: Minutes) -> Int {
+fn loss(top: Int, surface: Int, existing: Int, sun: Sun) -> Int {
   is_built_over = surface > existing
-  if is_built_over or top > surface { minutes } else { 0 }
+  if is_built_over or top > surface { sun.minutes } else { 0 }
 }
 
 fn Tally.add(edit self, proposal: ProposalId, alone: Int, spared: Int) {
+  claim every other: ProposalId {
+    @alone(other) == (old self).alone(other) + (if other == proposal { alone } else { 0 })
+      and @spared(other) == (old self).spared(other) + if other == proposal { spared } else { 0 }
+  }
+
   edit figures = @figures.get_or_insert(proposal, Figures {})
   figures.alone = figures.alone.checked_add(alone) else count_is_full()
   figures.spared = figures.spared.checked_add(spared) else count_is_full()
 }
 
-// Puts the park's shares beside the other two figures.
-pub fn Tally.effects(take self, shares: [Share]) -> List<Effect> {
+// Lists the effects in the park's report, each with the share that the report gives it.
+pub fn Tally.fill_in(
+  take self,
+  edit report: Report,
+  suns: ProofOnly<List<Sun>>,
+  rows: ProofOnly<List<Row>>,
+) {
+  proved require @is_up_to(rows, suns, report.park), report.is_right(rows, suns)
+  claim identical(report, Report { ..old report, effects: report.effects })
+  claim report.has_right_effects(rows, suns)
+
+  spec tally = self
   var all = @figures
-  for share in shares {
+  for i, share in report.shares {
+    invariant every proposal: ProposalId {
+      figures = all.get(proposal) else Figures {}
+      figures.alone == tally.alone(proposal)
+        and figures.spared == tally.spared(proposal)
+        and figures.share
+          == if report.shares[..i].any(done => done.proposal == proposal) {
+            rules.park_total(rows, suns, report.park, :charged_to(proposal))
+          } else {
+            0
+          }
+    }
+
     all.get_or_insert(share.proposal, Figures {}).share = share.lost
   }
 
-  all
-    .map((proposal, figures) => {
-      Effect { proposal, share: figures.share, alone: figures.alone, spared: figures.spared }
+  prove every proposal: ProposalId {
+    rules.park_total(rows, suns, report.park, :charged_to(proposal)) >= 0
+  } by {
+    rules.charges_are_not_negative(rows, suns, report.park, proposal)
+  }
+
+  prove every proposal: ProposalId {
+    figures = all.get(proposal) else Figures {}
+    (figures.share, figures.alone, figures.spared)
+      == account.figures_of(proposal, report.park, rows, suns)
+  }
+
+  report.effects = listed(all)
+}
+
+// Leaves out the proposals whose figures are all 0, and puts the others in order.
+fn listed(all: Map<ProposalId, Figures>) -> List<Effect> {
+  claim every effect in result {
+    all.get(effect.proposal)
+      == Figures { share: effect.share, alone: effect.alone, spared: effect.spared }
+  }
+
+  claim every i in 1..result.size { result[i - 1].proposal < result[i].proposal }
+  claim every proposal: ProposalId {
+    result.count(effect => effect.proposal == proposal)
+      == Int((all.get(proposal) else Figures {}) != Figures {})
+  }
+
+  var effects = List<Effect>()
+  for proposal, figures in all {
+    invariant every other: ProposalId {
+      effects.count(effect => effect.proposal == other)
+        == Int(not _rest.has(other) and (all.get(other) else Figures {}) != Figures {})
+    }
+
+    if figures == Figures {} { continue }
+    effects.push(Effect {
+      proposal,
+      share: figures.share,
+      alone: figures.alone,
+      spared: figures.spared,
     })
-    .filter(effect => effect.share != 0 or effect.alone != 0 or effect.spared != 0)
-    .sorted_by(effect => effect.proposal)
+  }
+
+  effects.sorted_by(effect => effect.proposal)
 }
