@@ -3,10 +3,10 @@
 // defined.
 
 import ./account { Effect, Report }
-import ./row { ParkId, ProposalId, Row }
+import ./row { Light, ParkId, ProposalId, Row, no_park }
 import ./rules {
-  City, cell_loss, cell_total, height, is_blocked, is_on_map, loss_in, loss_of, park_loss,
-  park_total, rise, row_loss, row_total, step_into, sunward_column, sunward_rows,
+  City, cell_loss, cell_total, height, is_blocked, is_built_over, is_on_map, loss_in, loss_of,
+  park_loss, park_total, rise, row_loss, row_total, step_into, sunward_column, sunward_rows,
 }
 import ./sun { Sun }
 
@@ -75,6 +75,56 @@ pub proof fn spared_is_what_a_separate_run_keeps(
 
   parks_lose_the_same(rows, :proposed, rows, suns, report.park, width)
   parks_lose_the_same(rows, :without(proposal), other, suns, report.park, width)
+}
+
+// Unless the park's own cells are lowered, a share is between what refusing the proposal would
+// spare and what it takes alone. Demolitions elsewhere don't matter.
+pub proof fn a_share_is_between_spared_and_alone(
+  report: Report,
+  effect: Effect,
+  rows: [Row],
+  suns: [Sun],
+  width: Int,
+) {
+  require report.has_right_effects(rows, suns), report.effects.has(effect)
+  require report.park != no_park, rules.is_map(rows, width)
+  require every row in rows { is_not_lowered(row, report.park) }
+  claim 0 <= effect.spared <= effect.share <= effect.alone
+
+  parks_are_in_order(rows, suns, report.park, effect.proposal, width)
+}
+
+// Whether none of the park's cells in this row is lowered.
+spec fn is_not_lowered(row: Row, park: ParkId) -> Bool {
+  every x, id in row.parks {
+    id != park or (row.proposed.get(x) else 0) >= (row.existing.get(x) else 0)
+  }
+}
+
+// Asking for effects changes nothing else. With or without them, `Mapper.push` claims that its
+// light `is_light_on` the rows and that each report `is_right`, and those leave only one answer.
+pub proof fn there_is_one_right_light(a: Light, b: Light, rows: [Row], suns: [Sun], width: Int) {
+  require rules.is_light_on(a, rows, suns, width), rules.is_light_on(b, rows, suns, width)
+  claim a == b
+}
+
+pub proof fn there_is_one_right_report(a: Report, b: Report, rows: [Row], suns: [Sun]) {
+  require a.is_right(rows, suns), b.is_right(rows, suns), a.park == b.park
+  claim Report { ..a, effects: b.effects } == b
+
+  shares_are_found(a, b, rows, suns)
+  shares_are_found(b, a, rows, suns)
+  same_members_sorted(a.shares, b.shares, (first, second) => first.proposal < second.proposal)
+}
+
+proof fn shares_are_found(a: Report, b: Report, rows: [Row], suns: [Sun]) {
+  require a.is_right(rows, suns), b.is_right(rows, suns), a.park == b.park
+  claim every share in a.shares { b.shares.has(share) }
+
+  prove every share in a.shares { b.shares.has(share) } by {
+    prove a.shares.count(each => each.proposal == share.proposal) > 0
+    prove b.shares.count(each => each.proposal == share.proposal) > 0
+  }
 }
 
 // Whether the second map proposes this city of the first.
@@ -152,6 +202,115 @@ proof fn rays_meet_the_same(
       sunward_column(rows, sun, x),
       level + rise(rows, sun, x),
       width,
+    )
+  }
+}
+
+spec fn are_in_order(lost: Int, without: Int, share: Int, alone: Int) -> Bool {
+  0 <= lost - without <= share <= alone
+}
+
+proof fn parks_are_in_order(
+  rows: [Row],
+  suns: [Sun],
+  park: ParkId,
+  proposal: ProposalId,
+  width: Int,
+) {
+  require park != no_park,
+    rules.is_map(rows, width),
+    every row in rows { is_not_lowered(row, park) }
+  decreases rows.size
+  claim are_in_order(
+    park_loss(rows, :proposed, suns, park),
+    park_loss(rows, :without(proposal), suns, park),
+    park_total(rows, suns, park, :charged_to(proposal)),
+    park_loss(rows, :only(proposal), suns, park),
+  )
+
+  if rows.last() is some(row) {
+    parks_are_in_order(rows[..rows.size - 1], suns, park, proposal, width)
+    rows_are_in_order(rows, suns, park, proposal, row.parks.size)
+  }
+}
+
+proof fn rows_are_in_order(rows: [Row], suns: [Sun], park: ParkId, proposal: ProposalId, end: Int) {
+  require park != no_park, rows.size > 0, is_not_lowered(rows[rows.size - 1], park)
+  require end <= rows[rows.size - 1].existing.size
+  decreases max(end, 0)
+  claim are_in_order(
+    row_loss(rows, :proposed, suns, park, end),
+    row_loss(rows, :without(proposal), suns, park, end),
+    row_total(rows, suns, park, :charged_to(proposal), end),
+    row_loss(rows, :only(proposal), suns, park, end),
+  )
+
+  if end > 0 {
+    rows_are_in_order(rows, suns, park, proposal, end - 1)
+    if rows.last() is some(row) and row.parks.get(end - 1) == park {
+      cells_are_in_order(rows, suns, proposal, end - 1)
+    }
+  }
+}
+
+proof fn cells_are_in_order(rows: [Row], suns: [Sun], proposal: ProposalId, x: Int) {
+  require is_built_over(rows, :proposed, x)
+    or height(rows, :proposed, x) == height(rows, :existing, x)
+  decreases suns.size
+  claim are_in_order(
+    cell_loss(rows, :proposed, suns, x),
+    cell_loss(rows, :without(proposal), suns, x),
+    cell_total(rows, suns, :charged_to(proposal), x),
+    cell_loss(rows, :only(proposal), suns, x),
+  )
+
+  if suns.last() is some(sun) {
+    cells_are_in_order(rows, suns[..suns.size - 1], proposal, x)
+    suns_are_in_order(rows, sun, proposal, x)
+  }
+}
+
+proof fn suns_are_in_order(rows: [Row], sun: Sun, proposal: ProposalId, x: Int) {
+  require is_built_over(rows, :proposed, x)
+    or height(rows, :proposed, x) == height(rows, :existing, x)
+  claim are_in_order(
+    loss_in(rows, :proposed, sun, x),
+    loss_in(rows, :without(proposal), sun, x),
+    rules.charge(rows, proposal, sun, x),
+    loss_in(rows, :only(proposal), sun, x),
+  )
+
+  spec level = height(rows, :existing, x)
+  spec culprit = rules.culprit(rows, sun, x)
+  rules.leaving_out_makes_no_new_block(rows, :without(proposal), sun, x, level)
+  if rules.is_lost(rows, sun, x) and not is_built_over(rows, :proposed, x) {
+    rules.the_culprit_has_a_part(rows, sun, x)
+    a_proposal_blocks_wherever_it_is_built(rows, culprit, :only(proposal), sun, x, level)
+    a_proposal_blocks_wherever_it_is_built(rows, culprit, :without(proposal), sun, x, level)
+  }
+}
+
+proof fn a_proposal_blocks_wherever_it_is_built(
+  rows: [Row],
+  proposal: Int,
+  city: City,
+  sun: Sun,
+  x: Int,
+  level: Int,
+) {
+  decreases (rows.size, max(step_into(rows, sun, x) + 1, 0))
+  claim if city.builds(proposal) and rules.is_blocked_by(rows, proposal, sun, x, level) {
+    is_blocked(rows, city, sun, x, level)
+  }
+
+  if is_on_map(rows, x) {
+    a_proposal_blocks_wherever_it_is_built(
+      sunward_rows(rows, sun, x),
+      proposal,
+      city,
+      sun,
+      sunward_column(rows, sun, x),
+      level + rise(rows, sun, x),
     )
   }
 }
