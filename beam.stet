@@ -87,12 +87,6 @@ pub inline fn Beam.move_onto(
     }
   }
 
-  prove has_no_repeats(@tops)
-  prove every tops in @tops {
-    tops.alone == top(rows, :only(tops.proposal), sun, x)
-      and tops.without == top(rows, :without(tops.proposal), sun, x)
-  }
-
   @before = max(@before - fall, existing)
   @after = max(@after - fall, proposed)
 }

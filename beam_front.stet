@@ -46,11 +46,6 @@ fn BeamFront.carry_forward(edit self, row: Row, step: Step) {
 
   if step.is_diagonal { shift(edit @beams, @sun.columns > 0) }
   for x in 0..@beams.size {
-    invariant every i in 0..x { @beams[i].is_over(rows, @sun, i) }
-    invariant every i in x..@beams.size {
-      @beams[i].is_over(@rows, @sun, rules.sunward_column(rows, @sun, i))
-    }
-
     @beams[x].move_onto(row, x, step.fall, proof_only(@sun), proof_only(rows))
   }
 
@@ -83,6 +78,7 @@ fn BeamFront.carry_sideways(edit self, row: Row) {
   // The beams over the neighboring column, in this row and in the one before.
   var beside = Beam {}, diagonal = Beam {}
   for n, step in @steps {
+    // The prover can find this one, but it's the twin of the next.
     invariant beside.is_over(rows, @sun, if @sun.columns > 0 { n - 1 } else { @beams.size - n })
     invariant diagonal.is_over(@rows, @sun, if @sun.columns > 0 { n - 1 } else { @beams.size - n })
     invariant every i, beam in @beams {

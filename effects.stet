@@ -122,7 +122,6 @@ proof fn shares_are_found(a: Report, b: Report, rows: [Row], suns: [Sun]) {
   claim every share in a.shares { b.shares.has(share) }
 
   prove every share in a.shares { b.shares.has(share) } by {
-    prove a.shares.count(each => each.proposal == share.proposal) > 0
     prove b.shares.count(each => each.proposal == share.proposal) > 0
   }
 }

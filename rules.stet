@@ -400,21 +400,5 @@ pub proof fn charges_are_not_negative(
 
   if rows.last() is some(row) {
     charges_are_not_negative(rows[..rows.size - 1], suns, park, proposal)
-    row_charges_are_not_negative(rows, suns, park, proposal, row.parks.size)
-  }
-}
-
-proof fn row_charges_are_not_negative(
-  rows: [Row],
-  suns: [Sun],
-  park: ParkId,
-  proposal: ProposalId,
-  end: Int,
-) {
-  decreases max(end, 0)
-  claim row_total(rows, suns, park, :charged_to(proposal), end) >= 0
-
-  if end > 0 {
-    row_charges_are_not_negative(rows, suns, park, proposal, end - 1)
   }
 }

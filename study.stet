@@ -125,18 +125,7 @@ fn add_cell(
           - cell_loss(rows, :without(proposal), suns, x)
   }
 
-  for i, front in fronts {
-    invariant every proposal: ProposalId {
-      tally.alone(proposal)
-          == (old tally).alone(proposal) + cell_loss(rows, :only(proposal), suns[..i], x)
-        and tally.spared(proposal)
-          == (old tally).spared(proposal)
-            + cell_loss(rows, :proposed, suns[..i], x)
-            - cell_loss(rows, :without(proposal), suns[..i], x)
-    }
-
-    tally.add_sun(front.beams[x], front.sun, row, x, rows)
-  }
+  for front in fronts { tally.add_sun(front.beams[x], front.sun, row, x, rows) }
 }
 
 // Closes the tallies of the parks that have been passed, and puts their effects in their reports.
@@ -168,15 +157,9 @@ pub fn Study.close(
     }
 
     invariant every j in i..reports.size { identical(reports[j], (old reports)[j]) }
-    invariant every j in 0..i {
-      reports[j].park == (old reports)[j].park
-        and reports[j].is_right(rows, suns)
-        and reports[j].has_right_effects(rows, suns)
-    }
 
     spec id = reports[i].park
     prove (old reports).count(report => report.park == id) <= 1
-    prove not (old reports)[..i].any(report => report.park == id)
     tally = @tallies.swap_remove(reports[i].park) else panic("a park is only reported once")
     tally.fill_in(edit reports[i], suns, rows)
   }

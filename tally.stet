@@ -66,6 +66,8 @@ pub fn Tally.add_sun(
   if beam.before > existing { return }  // It's in shade today, so it has nothing to lose.
 
   lost = loss(beam.after, proposed, existing, sun)
+
+  // A proposal that the beam doesn't list takes nothing alone, and leaving it out spares nothing.
   prove every proposal: ProposalId {
     lists(beam.tops, proposal)
       or (loss_in(rows, :only(proposal), sun, x) == 0
@@ -87,8 +89,6 @@ pub fn Tally.add_sun(
     is_owner = tops.proposal == row.proposals[x]
     alone = loss(tops.alone, if is_owner { proposed } else { existing }, existing, sun)
     without = loss(tops.without, if is_owner { existing } else { proposed }, existing, sun)
-    prove alone == loss_in(rows, :only(tops.proposal), sun, x)
-    prove without == loss_in(rows, :without(tops.proposal), sun, x)
     prove not lists(beam.tops[..i], tops.proposal)
     @add(tops.proposal, alone, lost - without)
   }
