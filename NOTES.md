@@ -24,8 +24,8 @@ None.
     this one left out. A proposal that's left out keeps all its cells at their existing heights.
 11. A report's effects list each proposal whose `share`, `alone` or `spared` isn't 0, once, in the
     order of their numbers, and no other. A sweep that doesn't ask for effects lists none.
-12. If nothing is lowered, `spared` is at least 0 and at most the share, and the share is at most
-    `alone`.
+12. If nothing is lowered, or just none of the park's own cells, `spared` is at least 0 and at most
+    the share, and the share is at most `alone`.
 13. Asking for effects changes no cell's minutes, no other figure or share of a report, and nothing
     about which rows are refused.
 

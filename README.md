@@ -3,6 +3,7 @@
 A library for Rust that shows what sunlight proposed buildings would take from parks and streets.
 You push a height map a row at a time, starting from the sunward side. Each row comes back as minutes
 of sunlight per cell. As each park is passed, you get its loss and each proposal's share of it.
+If you ask, you also get what each proposal takes alone, and what refusing it would spare.
 
 ## Using it
 Build the crate, and add `stet_shadows = { path = "…/dist/rust" }` to your dependencies.
@@ -16,6 +17,7 @@ Build the crate, and add `stet_shadows = { path = "…/dist/rust" }` to your dep
 | Call | What it takes, and what it does |
 |-|-|
 | `Mapper::new(width, &suns, &parks)` | Each sun is a direction and a number of minutes. Each park is a number and its last row. A street is just another park. |
+| `Mapper::with_effects(width, &suns, &parks)` | The same, but each report also lists its `effects`, which are described below. |
 | `mapper.push(&row)` | Each cell has its existing and proposed height in millimeters, and the numbers of its proposal and its park, or 0. It returns each cell's minutes `before`, `after` and `lost`, and a report on each park that ends here. |
 | `mapper.finish()` | Fails if the rows ended before some park did. |
 
@@ -40,9 +42,30 @@ Build the crate, and add `stet_shadows = { path = "…/dist/rust" }` to your dep
   regrading itself does, compare that run's `before` with that of a run on today's ground.
 - **Overlapping shadows** are charged to the proposal whose shadow is highest, and in a tie to the nearer.
   So dropping a proposal may give back less than its share, and one that's charged nothing may still
-  take sunlight if it's built alone. To see how much, run it alone.
+  take sunlight if it's built alone. To see how much, ask for effects.
 
 NOTES.md has the other rules that a planner should know about.
+
+## Which figure answers which question
+A sweep with effects gives three figures for each park and proposal, in cell-minutes. To *leave out* a
+proposal is to keep all its cells at their existing heights, so it neither builds nor demolishes.
+
+| Your question | Figure | What it is |
+|-|-|-|
+| What would this proposal do by itself? | `alone` | The park's `lost` if every other proposal were left out |
+| What would the park keep if we refused it, and all the others were built? | `spared` | The park's `lost`, minus its `lost` if only this proposal were left out |
+| If all are built, how is the loss divided among them? | `share` | What it's charged, with each lost minute going to one proposal |
+
+Say that a tall tower stands behind a low one. The tall one may have the larger share, though refusing
+it spares little, since the low one shades most of the same ground.
+
+- **Only the shares add up** to the park's loss. Don't add up `spared` for several refusals, either:
+  where two proposals shade the same ground, refusing one spares nothing, and refusing both spares it all.
+- **Sunlight that's gained offsets nothing** in any of the three.
+- **`spared` is from 0 to the share, and the share is at most `alone`,** unless the park's own cells are
+  lowered. Then `spared` may be more than the share, or negative: refusing a demolition can leave a
+  sunken park in shade.
+- **A proposal is listed if any of the three isn't 0,** even if it's hidden in another's shadow.
 
 ## The sample job
 hosts/rust is a small caller that works out a day's suns, streams files, and prints each park's
@@ -50,6 +73,7 @@ figures as CSV, in cell-minutes. From that folder:
 
     cargo run --release --example sample_city target/city 500 400
     cargo run --release target/city 500 1000 51.5 80
+    cargo run --release target/city 500 1000 51.5 80 --effects
 
 The job's arguments are a folder, the map's width in cells, a cell's side in millimeters, the latitude
 and the day of the year. It reads existing.i32, proposed.i32, proposals.u32 and parks.u32, and writes
@@ -57,8 +81,29 @@ before.u32, after.u32 and lost.u32 beside them. All are raw little-endian number
 northwest corner. A run that fails partway leaves the last results, and runs in one folder take turns.
 The job needs Rust 1.89 or later.
 
+With `--effects` as its last argument, it writes the same rasters, and prints this CSV instead:
+
+    park,proposal,park_before,park_lost,share,alone,spared
+
+There's a line for each park and proposal, in that order, unless its last three figures are all 0 for
+the whole day. `park_before` and `park_lost` are the park's own, for working out percentages.
+
 A map of 20,000 by 20,000 cells (6.4 GB of input) under 48 suns took 60 s on four cores, and 23 MB of
 memory. The library keeps 12 to 17 bytes for each column and sun, and an account for each park.
+
+Effects take four or five times as long on the sample city. These runs were on four cores, on day 80 at
+latitude 51.5:
+
+| Map | Without effects | With effects |
+|-|-|-|
+| The sample city, 6,000 by 4,000, with 314 proposals | 5 s, 8 MB | 23 s, 37 MB |
+| The sample city, 20,000 by 4,000 | 14 s, 19 MB | 53 s, 111 MB |
+| The sample city, 1,000 by 4,000 | 0.9 s, 4 MB | 3 s, 8 MB |
+| The sample city, 1,000 by 64,000 | 15 s, 5 MB | 43 s, 10 MB |
+| 500 by 1,000, where each of 250,000 cells is a 200 m proposal of its own | 0.1 s, 3 MB | 21 s, 151 MB |
+
+As the last line shows, the time and memory grow with the number of proposals whose shadows overlap.
+Each park that's still open also keeps figures for the proposals whose shadows have reached it.
 
 ## What's proved
 For any map, suns and parks:
@@ -78,15 +123,23 @@ For any map, suns and parks:
   lists each proposal that's charged anything once, in the order of their numbers, and no other.
 - A proposal is only charged if it builds into the ray that lit one of the park's cells, or lowers
   or builds over that cell itself. Nothing is charged to proposal 0.
+- With effects, a proposal's `alone` is the `lost` of a separate sweep in which all the others are left
+  out, and its `spared` is how much less a sweep loses in which only it is left out. Its `share` is
+  what it's charged. A report lists each proposal for which any of the three isn't 0 once, in the order
+  of their numbers, and no other. Without effects, it lists none.
+- If none of a park's own cells is lowered, `spared` is at least 0 and at most the share, and the share
+  is at most `alone`.
+- Asking for effects changes no cell's minutes, no other figure or share of a report, and nothing about
+  which rows are refused.
 - Each park is reported once, with its last row, and `finish` fails exactly if one is still to come.
-- Given numbers that are in range, `new` fails exactly if the suns add up to more than a leap year, or
-  a park is listed twice.
+- Given numbers that are in range, `new` and `with_effects` fail exactly if the suns add up to more
+  than a leap year, or a park is listed twice.
 - A row whose heights are in range is refused exactly if it has the wrong width, a changed height with
   no proposal, or a park that's unlisted or passed. A refused row changes nothing.
 - No call panics, except at the check for overflow that's described below.
 
 The claims are on the calls in shadows.stet, and rules.stet defines their terms. line.stet ties those
-to the true line, and reports.stet says what follows for a report.
+to the true line, and reports.stet and effects.stet say what follows for a report.
 
 **Where the proofs stop.** Where the true line runs between two cells, they allow the ray to take
 either. They're about the Stet source, and say nothing of time or of running out of memory. The speed
@@ -96,8 +149,8 @@ and memory above were measured by hand.
 - Which of those two cells a ray takes, and the order of the parks that end in the same row.
 - Which error a refused call gives, and what it says.
 - That the limits are a leap year and 500 km. The claims take them from the code.
-- That if nothing is lowered, no proposal is charged for more than it would take alone, and that
-  building more never makes a park's loss smaller.
+- That if nothing is lowered, building more never makes a park's loss smaller.
+- That a ray forgets a proposal once its shadow ends, so that memory doesn't grow with the rows.
 - The compiled crate, and all the Rust code, including where the sun is, adding up two sweeps, and
   what's left in the folder when runs overlap, fail or are killed.
 
@@ -105,10 +158,11 @@ The tests compare with models that look from each cell toward each sun:
 
 | Map | Suns | What's compared |
 |-|-|-|
-| Drawn, up to 11 by 9 | up to 4 | Every cell and report |
+| Drawn, up to 11 by 9 | up to 4 | Every cell and report, with and without effects |
 | Drawn, up to 4,000 by 23, with few proposals | 24 to 71 | Every report, and a few cells of each row |
 | 3,001 by 40 and 37 by 3,000, through the job | 66 | Every cell and line of the CSV |
-| The sample city, 20,000 by 500, through the job | 66 | 11,000 cells and two parks. Every park's totals are checked against the rasters |
+| 151 by 120, through the job with effects | 66 | Every cell and line of the CSV. `alone` and `spared` are compared with separate runs of the job |
+| The sample city, 20,000 by 500, through the job | 66 | 11,000 cells and two parks. Every park's totals are checked against the rasters, and a run with effects has to agree |
 
 **Checked at run time:** the range of each number as it comes in, and that a park's totals and the
 count of rows don't overflow. That would take a park of 17 trillion cells, or 2^56 rows.
