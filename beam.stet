@@ -2,7 +2,6 @@
 // in which it's built alone, and one in which only it is left out. Away from its shadows those are
 // like the existing and the proposed city, so a ray only carries the few that differ.
 
-import hint
 import ./row { ProposalId, Row }
 import ./rules { height, top }
 import ./sun { Fall, Height, Sun, max_height }
@@ -105,7 +104,6 @@ fn Beam.relist(
   claim are_over(@tops, rows, sun, x) and @before == old @before and @after == old @after
   claim if is_changed { lists(@tops, owner) }
 
-  hint.no_inline()
   (before, after) = (@before, @after)
   @tops.retain(tops => tops.alone != before or tops.without != after)
   prove has_no_repeats(@tops)
