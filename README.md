@@ -91,16 +91,16 @@ the whole day. `park_before` and `park_lost` are the park's own, for working out
 A map of 20,000 by 20,000 cells (6.4 GB of input) under 48 suns took 60 s on four cores, and 23 MB of
 memory. The library keeps 12 to 17 bytes for each column and sun, and an account for each park.
 
-Effects take four or five times as long on the sample city. These runs were on four cores, on day 80 at
-latitude 51.5:
+On the sample city, the job takes about three times as long with effects, and up to five times when the
+machine is busy. These runs were on four cores, on day 80 at latitude 51.5:
 
 | Map | Without effects | With effects |
 |-|-|-|
-| The sample city, 6,000 by 4,000, with 314 proposals | 5 s, 8 MB | 23 s, 37 MB |
-| The sample city, 20,000 by 4,000 | 14 s, 19 MB | 53 s, 111 MB |
-| The sample city, 1,000 by 4,000 | 0.9 s, 4 MB | 3 s, 8 MB |
-| The sample city, 1,000 by 64,000 | 15 s, 5 MB | 43 s, 10 MB |
-| 500 by 1,000, where each of 250,000 cells is a 200 m proposal of its own | 0.1 s, 3 MB | 21 s, 151 MB |
+| The sample city, 6,000 by 4,000, with 314 proposals | 4.4 s, 8 MB | 12 s, 37 MB |
+| The sample city, 20,000 by 4,000 | 15 s, 19 MB | 56 s, 112 MB |
+| The sample city, 1,000 by 4,000 | 0.9 s, 4 MB | 2.2 s, 9 MB |
+| The sample city, 1,000 by 64,000 | 14 s, 5 MB | 32 s, 10 MB |
+| 500 by 1,000, where each of 250,000 cells is a 200 m proposal of its own | 0.2 s, 4 MB | 16 s, 154 MB |
 
 As the last line shows, the time and memory grow with the number of proposals whose shadows overlap.
 Each park that's still open also keeps figures for the proposals whose shadows have reached it.
