@@ -1,7 +1,11 @@
 # Notes
 
 ## Open questions
-None.
+- Should a park's percentages add up to exactly 100? The ticket that added them only asks that each
+  be within a point. They do add up (rule 14), since a park's attributed losses have to add up to its
+  total. The price is that one may not be the nearest whole number, and equal shares may differ by a
+  point: three equal shares show 34, 33 and 33. Rounding each by itself would show 33 three times,
+  and would show 0 for every one of 201 equal shares.
 
 ## Rules that must always hold
 1. A cell gets a sun's minutes exactly when no cell on its ray to that sun is in the way, however
@@ -28,10 +32,16 @@ None.
     the share, and the share is at most `alone`.
 13. Asking for effects changes no cell's minutes, no other figure or share of a report, and nothing
     about which rows are refused.
+14. A share's `percent` is a whole number from 0 to 100, less than one point from its exact percentage
+    of the park's `lost`. If a park loses anything, its percentages add up to exactly 100.
+15. Within a park, a larger share never has a smaller `percent`.
 
 ## Other rules
 - Where new shadows overlap, each minute is charged to the proposal whose shadow stands highest over
   the cell, and in a tie to the nearer one.
+- Each percentage is rounded down, and the points that are left go to the shares with the largest
+  remainders, one each. In a tie, the proposal with the lower number gets the point.
+- The sample job's percentages are of the whole day's loss, and are rounded once, by the same rule.
 - Sunlight that a demolition gives back never offsets a loss. It's reported apart, as `gained`.
 - A proposal is all the cells with its number, however many buildings they make. Any number of
   proposals may shade the same cell.
