@@ -88,6 +88,18 @@ fn culprit(rows: [Row], sun: Sun, x: Int, y: Int) -> ProposalId {
   proposal
 }
 
+// Rounds each share down. Then those that were cut the most, or the earlier in a tie, are rounded
+// up instead, as many as it takes to make 100.
+pub fn percents_of(losses: [Int]) -> List<Int> {
+  total = losses.sum(lost => i128(lost))
+  floors = losses.map(lost => Int(100 * i128(lost) / total))
+  cuts = List.filled_by(losses.size, i => 100 * i128(losses[i]) - floors[i] * total)
+  List.filled_by(losses.size, i => {
+    ahead = cuts.count(cut => cut > cuts[i]) + cuts[..i].count(cut => cut == cuts[i])
+    floors[i] + Int(floors.sum() + ahead < 100)
+  })
+}
+
 pub fn report_on(rows: [Row], suns: [Sun], park: ParkId) -> Report {
   var report = Report {
     park,
