@@ -1,12 +1,19 @@
 // One park's sunlight, added up cell by cell, and who takes it.
 
 import ./front { Front }
+import ./percent { Loss, Percent, percents_of }
 import ./row { Light, ParkId, ProposalId, Row }
 import ./rules { Measure }
 import ./sun { Sun }
 
-// What one proposal takes from a park, in cell-minutes.
-pub data Share { proposal: ProposalId, lost: Int }
+// What one proposal takes from a park.
+pub data Share {
+  proposal: ProposalId,
+  // What it's charged, in cell-minutes.
+  lost: Int,
+  // Its part of the park's `lost`, rounded up or down so that the park's percentages add up to 100.
+  percent: Percent,
+}
 
 // What one proposal does to a park, in cell-minutes. To leave a proposal out is to keep all its
 // cells at their existing heights.
@@ -186,6 +193,8 @@ pub fn Account.report(self, park: ParkId) -> Report {
       == Int(@total(:charged_to(proposal)) > 0)
   }
 
+  charges = @shares.entry_list().sorted_by(charge => charge.key)
+  percents = percents_of(charges.map(charge => Loss(charge.value)))
   Report {
     park,
     cells: @cells,
@@ -194,8 +203,8 @@ pub fn Account.report(self, park: ParkId) -> Report {
     after: @after,
     lost: @lost,
     gained: @after - (@before - @lost),
-    shares: @shares
-      .map((proposal, lost) => Share { proposal, lost })
-      .sorted_by(share => share.proposal),
+    shares: List.filled_by(charges.size, i => {
+      Share { proposal: charges[i].key, lost: charges[i].value, percent: percents[i] }
+    }),
   }
 }

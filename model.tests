@@ -100,6 +100,8 @@ pub fn percents_of(losses: [Int]) -> List<Int> {
   })
 }
 
+data Charge { proposal: ProposalId, lost: Int }
+
 pub fn report_on(rows: [Row], suns: [Sun], park: ParkId) -> Report {
   var report = Report {
     park,
@@ -112,7 +114,7 @@ pub fn report_on(rows: [Row], suns: [Sun], park: ParkId) -> Report {
     shares: [],
   }
 
-  var charges = List<Share>()
+  var charges = List<Charge>()
   for y, row in rows {
     for x in 0..row.parks.size {
       if row.parks[x] != park { continue }
@@ -126,7 +128,7 @@ pub fn report_on(rows: [Row], suns: [Sun], park: ParkId) -> Report {
         if after and not before { report.gained += sun.minutes }
         if before and not after {
           report.lost += sun.minutes
-          charges.push(Share { proposal: culprit(rows, sun, x, y), lost: sun.minutes })
+          charges.push(Charge { proposal: culprit(rows, sun, x, y), lost: sun.minutes })
         }
       }
     }
@@ -134,7 +136,11 @@ pub fn report_on(rows: [Row], suns: [Sun], park: ParkId) -> Report {
 
   for proposal in Set.of(charges.map(charge => charge.proposal)).keys().sorted() {
     lost = charges.filter(charge => charge.proposal == proposal).sum(charge => charge.lost)
-    if lost > 0 { report.shares.push(Share { proposal, lost }) }
+    if lost > 0 { report.shares.push(Share { proposal, lost, percent: 0 }) }
+  }
+
+  for i, percent in percents_of(report.shares.map(share => share.lost)) {
+    report.shares[i].percent = percent
   }
 
   report

@@ -264,7 +264,7 @@ test "overlapping shadows are counted once" {
       after: 60,
       lost: 180,
       gained: 0,
-      shares: [Share { proposal: 8, lost: 180 }],
+      shares: [Share { proposal: 8, lost: 180, percent: 100 }],
     },
   ]
 }
@@ -278,7 +278,7 @@ test "each proposal that takes any sunlight is listed once, in the order of thei
 
   instant = Sun { columns: 1, rows: 1, drop: 1000, minutes: 0 }
   expect reports(rows, [noon, instant])[0].shares
-    == [Share { proposal: 1, lost: 60 }, Share { proposal: 2, lost: 60 }]
+    == [Share { proposal: 1, lost: 60, percent: 50 }, Share { proposal: 2, lost: 60, percent: 50 }]
 }
 
 test "a report counts the cells that change, and keeps what's gained apart from what's lost" {
@@ -299,7 +299,10 @@ test "a report counts the cells that change, and keeps what's gained apart from 
       after: 120,
       lost: 120,
       gained: 120,
-      shares: [Share { proposal: 2, lost: 60 }, Share { proposal: 3, lost: 60 }],
+      shares: [
+        Share { proposal: 2, lost: 60, percent: 50 },
+        Share { proposal: 3, lost: 60, percent: 50 },
+      ],
     },
   ]
 }
@@ -328,7 +331,7 @@ test "a park that's built over loses all its sunlight" {
       after: 0,
       lost: 60,
       gained: 0,
-      shares: [Share { proposal: 7, lost: 60 }],
+      shares: [Share { proposal: 7, lost: 60, percent: 100 }],
     },
   ]
 }
@@ -343,14 +346,15 @@ test "a building on a park still casts its shadow" {
   (after, report) = column_at_noon([cell_of(5, 0, 2500, 7), lawn, lawn, lawn])
   expect after == [0, 0, 0, 60]
   expect (report.before, report.after, report.lost) == (240, 60, 180)
-  expect report.shares == [Share { proposal: 7, lost: 180 }]
+  expect report.shares == [Share { proposal: 7, lost: 180, percent: 100 }]
 }
 
 test "a built-over cell is charged to its own proposal, even under another's shadow" {
   (after, report) = column_at_noon([cell_of(0, 0, 9000, 3), cell_of(5, 0, 1000, 7), lawn])
   expect after == [60, 0, 0]
   expect report.lost == 120
-  expect report.shares == [Share { proposal: 3, lost: 60 }, Share { proposal: 7, lost: 60 }]
+  expect report.shares
+    == [Share { proposal: 3, lost: 60, percent: 50 }, Share { proposal: 7, lost: 60, percent: 50 }]
 }
 
 test "a demolition gives nothing back to a built-over cell" {
@@ -372,7 +376,7 @@ test "only a park's cell that rises is built over, and a millimeter is enough" {
   report = reports([row], [noon])[0]
   expect (report.cells, report.changed_cells) == (3, 2)
   expect (report.before, report.after, report.lost) == (180, 120, 60)
-  expect report.shares == [Share { proposal: 7, lost: 60 }]
+  expect report.shares == [Share { proposal: 7, lost: 60, percent: 100 }]
 }
 
 test "a park in pieces is reported once, with its last row" {
@@ -452,7 +456,7 @@ test "a shadow is carried over thousands of rows" {
   rows = [row_of([0, 0, 0, 0, 0], [100, 0, 0, 0, 0])] + List.filled(3100, flat)
   all = outputs(rows, [low])
   expect [400, 600, 1600, 2999, 3000].map(y => all[y].light.lost.find(15)) == [0, 1, 2, 3, none]
-  expect all[3100].passed[0].shares == [Share { proposal: 1, lost: 2999 * 15 }]
+  expect all[3100].passed[0].shares == [Share { proposal: 1, lost: 2999 * 15, percent: 100 }]
 }
 
 test "no proposal is charged for more than it would take alone" (seed: u64) {
@@ -496,7 +500,8 @@ fn site(existing: Height, proposed: Height, proposal: u32) -> Row {
 test "a proposal that's hidden in another's shadow is listed, though it's charged nothing" {
   rows = [site(0, 5500, 1), site(0, 2500, 2)] + List.filled(5, lawn)
   expect effects_at_noon(rows) == (240, [(1, 240, 240, 120), (2, 0, 120, 0)])
-  expect reports_with_effects(rows, [noon])[0].shares == [Share { proposal: 1, lost: 240 }]
+  expect reports_with_effects(rows, [noon])[0].shares
+    == [Share { proposal: 1, lost: 240, percent: 100 }]
 }
 
 test "where three proposals shade the same cells, refusing one spares nothing" {
@@ -621,4 +626,50 @@ test "a sweep with effects refuses the same calls, and a refused row leaves no s
     == [[Effect { proposal: 1, share: 60, alone: 60, spared: 60 }], []]
   expect mapper.push(lawn) fails :stray_park(column: 0, park: 5)
   mapper.finish()
+}
+
+// Returns each share as its proposal, cell-minutes and percentage, with or without effects.
+fn shares_at_noon(rows: [Row]) -> List<(u32, Int, Int)> {
+  shares = reports(rows, [noon])[0].shares
+  expect reports_with_effects(rows, [noon])[0].shares == shares
+  shares.map(share => (share.proposal, share.lost, Int(share.percent)))
+}
+
+test "a percentage is of what the park loses, and not of what it had" {
+  rows = [site(0, 5500, 1), site(0, 2500, 2)] + List.filled(5, lawn)
+  (_, report) = column_at_noon(rows)
+  expect (report.before, report.lost) == (300, 240)
+  expect shares_at_noon(rows) == [(1, 240, 100)]
+}
+
+test "each share has its own percentage" {
+  expect shares_at_noon([site(0, 3500, 1), lawn, lawn, lawn, site(0, 1500, 2), lawn])
+    == [(1, 180, 75), (2, 60, 25)]
+}
+
+test "a percentage is rounded to a whole number" {
+  expect shares_at_noon([site(0, 1500, 4), lawn, site(0, 2500, 9), lawn, lawn])
+    == [(4, 60, 33), (9, 120, 67)]
+}
+
+test "a share of 0 percent is still listed" {
+  rows = [site(0, 300_500, 1)] + List.filled(300, lawn) + [site(0, 1500, 2), lawn]
+  expect shares_at_noon(rows) == [(1, 18_000, 100), (2, 60, 0)]
+}
+
+test "building over a cell counts toward a percentage" {
+  expect shares_at_noon([site(0, 9000, 3), cell_of(5, 0, 1000, 7), lawn])
+    == [(3, 60, 50), (7, 60, 50)]
+}
+
+test "sunlight that's gained plays no part in a percentage" {
+  rows = [site(2500, 0, 3), lawn, lawn, site(0, 1500, 4), lawn]
+  (_, report) = column_at_noon(rows)
+  expect (report.gained, report.lost) == (120, 60)
+  expect shares_at_noon(rows) == [(4, 60, 100)]
+}
+
+test "of equal shares, the lowest number gets the point that's left, wherever it stands" {
+  expect shares_at_noon([site(0, 1500, 8), lawn, site(0, 1500, 2), lawn, site(0, 1500, 6), lawn])
+    == [(2, 60, 34), (6, 60, 33), (8, 60, 33)]
 }

@@ -14,7 +14,7 @@ fn a_park_is_reported_with_its_last_row() {
 
     let output = mapper.push(&cell(0, 0, 0, 5)).unwrap();
     assert_eq!(output.light.lost, [60]);
-    assert_eq!(output.passed[0].shares, [Share { proposal: 7, lost: 60 }]);
+    assert_eq!(output.passed[0].shares, [Share { proposal: 7, lost: 60, percent: 100 }]);
     mapper.finish().unwrap();
 }
 
