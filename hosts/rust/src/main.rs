@@ -10,7 +10,7 @@ use solar::Edge;
 use std::collections::BTreeMap;
 use std::io::{self, Write};
 use std::{error::Error, fmt::Display, ops::RangeInclusive, path::Path, process::ExitCode, str::FromStr};
-use stet_shadows::{Mapper, Park, Report, Row};
+use stet_shadows::{percents_of, Mapper, Park, Report, Row};
 
 type Result<T> = std::result::Result<T, Box<dyn Error>>;
 
@@ -116,7 +116,11 @@ fn run(args: &[String]) -> Result<()> {
 
     // This comes first, so that neither the rasters nor the next run wait for whoever reads the CSV.
     outputs.publish()?;
-    Ok(if has_effects { print_effects(&totals) } else { print(&totals) }?)
+    if has_effects {
+        Ok(print_effects(&totals)?)
+    } else {
+        print(&totals)
+    }
 }
 
 fn number<T: FromStr + PartialOrd + Display>(name: &str, text: &str, range: RangeInclusive<T>) -> Result<T> {
@@ -136,16 +140,18 @@ fn list_parks(parks: &mut Raster, order: impl Iterator<Item = u64>) -> io::Resul
     Ok(last_rows.into_iter().map(|(id, last_row)| Park { id, last_row }).collect())
 }
 
-fn print(totals: &BTreeMap<u32, Totals>) -> io::Result<()> {
+fn print(totals: &BTreeMap<u32, Totals>) -> Result<()> {
     let mut out = io::stdout().lock();
-    writeln!(out, "park,cells,changed_cells,before,after,lost,gained,shares")?;
+    writeln!(out, "park,cells,changed_cells,before,after,lost,gained,shares,percents")?;
     for (park, Totals { cells, changed_cells, before, after, lost, gained, shares, .. }) in totals {
-        let shares: Vec<_> = shares.iter().map(|(proposal, lost)| format!("{proposal}={lost}")).collect();
-        writeln!(
-            out,
-            "{park},{cells},{changed_cells},{before},{after},{lost},{gained},{}",
-            shares.join(" ")
-        )?;
+        // A report's percentages are of one sweep, so the day's are worked out from its added shares.
+        let losses: Vec<_> = shares.values().copied().collect();
+        let [shares, percents] = [&losses, &percents_of(&losses)?].map(|figures| {
+            let pairs = shares.keys().zip(figures).map(|(proposal, figure)| format!("{proposal}={figure}"));
+            pairs.collect::<Vec<_>>().join(" ")
+        });
+
+        writeln!(out, "{park},{cells},{changed_cells},{before},{after},{lost},{gained},{shares},{percents}")?;
     }
 
     Ok(())

@@ -53,7 +53,7 @@ fn losses(name: &str, latitude_and_day: &str, daylight: u32) -> (u32, u32) {
 
     let (north, south): (u32, u32) = (lost[..19 * SIDE].iter().sum(), lost[22 * SIDE..].iter().sum());
     let line = |park, lost| {
-        let shares = if lost > 0 { format!("7={lost}") } else { String::new() };
+        let shares = if lost > 0 { format!("7={lost},7=100") } else { String::from(",") };
         format!("{park},779,0,{},{},{lost},0,{shares}", 779 * daylight, 779 * daylight - lost)
     };
 
@@ -93,8 +93,8 @@ fn a_tower_that_covers_a_park_takes_all_its_sunlight() {
 
     // Day 172 takes both sweeps.
     for (day, daylight, line) in [
-        (80, 720, "1,3600,3600,2592000,0,2592000,0,7=2592000"),
-        (172, 990, "1,3600,3600,3564000,0,3564000,0,7=3564000"),
+        (80, 720, "1,3600,3600,2592000,0,2592000,0,7=2592000,7=100"),
+        (172, 990, "1,3600,3600,3564000,0,3564000,0,7=3564000,7=100"),
     ] {
         let csv = run(&folder, &format!("100 1000 51.5 {day}")).unwrap();
         assert_eq!(csv.lines().skip(1).collect::<Vec<_>>(), [line]);
@@ -104,6 +104,39 @@ fn a_tower_that_covers_a_park_takes_all_its_sunlight() {
             assert_eq!(rasters.each_ref().map(|raster| raster[cell]), [daylight, 0, daylight]);
         }
     }
+}
+
+/// A park with a tall tower behind a low one to its south, and a third to its east, if they're proposed.
+fn three_towers(name: &str, proposed: &[i32]) -> PathBuf {
+    map(name, 300, 150, |x, y| match (x, y) {
+        (100..=199, 0..=59) => [0, 0, 0, 1],
+        (130..=169, 105..=129) if proposed.contains(&1) => [0, 150_000, 1, 0],
+        (130..=169, 70..=94) if proposed.contains(&2) => [0, 60_000, 2, 0],
+        (210..=239, 0..=29) if proposed.contains(&3) => [0, 40_000, 3, 0],
+        _ => [0; 4],
+    })
+}
+
+#[test]
+fn each_share_has_its_percentage_of_the_whole_days_loss() {
+    // Day 172 takes both sweeps.
+    for (proposed, day, line) in [
+        (&[1, 2, 3][..], 80, "1,6000,0,4320000,3008055,1311945,0,1=578040 2=484860 3=249045,1=44 2=37 3=19"),
+        (&[], 80, "1,6000,0,4320000,4320000,0,0,,"),
+        (&[1, 3], 172, "1,6000,0,5940000,4989675,950325,0,1=243300 3=707025,1=26 3=74"),
+    ] {
+        assert_eq!(
+            run(&three_towers("percents", proposed), &format!("300 1000 51.5 {day}")).unwrap(),
+            format!("park,cells,changed_cells,before,after,lost,gained,shares,percents\n{line}\n")
+        );
+    }
+}
+
+#[test]
+fn the_percentages_of_three_equal_shares_add_up_to_100() {
+    let folder = map("thirds", 3, 1, |x, _| [0, 1000, [8, 2, 6][x], 1]);
+    let csv = run(&folder, "3 1000 51.5 172").unwrap();
+    assert_eq!(csv.lines().nth(1), Some("1,3,3,2970,0,2970,0,2=990 6=990 8=990,2=34 6=33 8=33"));
 }
 
 #[test]
@@ -131,14 +164,7 @@ fn effects(folder: &Path, args: &str) -> Vec<String> {
 
 #[test]
 fn refusing_the_tall_tower_spares_little_of_its_share() {
-    let folder = map("three_towers", 300, 150, |x, y| match (x, y) {
-        (100..=199, 0..=59) => [0, 0, 0, 1],
-        (130..=169, 105..=129) => [0, 150_000, 1, 0],
-        (130..=169, 70..=94) => [0, 60_000, 2, 0],
-        (210..=239, 0..=29) => [0, 40_000, 3, 0],
-        _ => [0; 4],
-    });
-
+    let folder = three_towers("three_towers", &[1, 2, 3]);
     let equinox = [
         "1,1,4320000,1311945,578040,578040,63780",
         "1,2,4320000,1311945,484860,999120,484860",

@@ -1,5 +1,5 @@
 //! Checks what crosses between Rust and the library.
-use stet_shadows::{stet, Mapper, Park, Row, RowError, SetupError, Share, Sun};
+use stet_shadows::{percents_of, stet, Mapper, Park, Row, RowError, SetupError, Share, Sun};
 
 const NOON: Sun = Sun { columns: 0, rows: 1, drop: 1000, minutes: 60 };
 
@@ -45,6 +45,12 @@ fn a_park_needs_a_number_of_its_own() {
     assert!(matches!(Mapper::new(1, &[], &[park(0)]), Err(stet::Error::Call(_))));
     let twice = Mapper::new(1, &[], &[park(3), park(3)]);
     assert!(matches!(twice, Err(stet::Error::Failed(SetupError::DuplicatePark { park: 3 }))));
+}
+
+#[test]
+fn only_a_share_that_takes_something_has_a_percentage() {
+    assert_eq!(percents_of(&[i64::MAX, 1, i64::MAX]).unwrap(), [50, 0, 50]);
+    assert!(percents_of(&[0]).is_err() && percents_of(&[60, -60]).is_err());
 }
 
 #[test]

@@ -143,8 +143,18 @@ impl City {
         let mut figures = Figures::default();
         cells.iter().for_each(|&cell| self.add_cell(cell, &mut figures));
         let Figures { cells, changed_cells, before, after, lost, gained, shares } = figures;
+
+        // Each share is rounded down. Then those that were cut the most, or the lower numbers in a tie,
+        // are rounded up instead, as many as it takes to make 100.
+        let left = 100 - shares.values().map(|share| 100 * share / lost).sum::<i64>();
+        let rank = |id: &i32| (100 * shares[id] % lost, -id);
+        let is_rounded_up = |id| shares.keys().filter(|other| rank(other) > rank(id)).count() < left as usize;
+        let percent = |(id, share)| format!("{id}={}", 100 * share / lost + i64::from(is_rounded_up(id)));
+        let percents = shares.iter().map(percent).collect::<Vec<_>>().join(" ");
+
         let shares: Vec<_> = shares.iter().map(|(proposal, lost)| format!("{proposal}={lost}")).collect();
-        format!("{park},{cells},{changed_cells},{before},{after},{lost},{gained},{}", shares.join(" "))
+        let shares = shares.join(" ");
+        format!("{park},{cells},{changed_cells},{before},{after},{lost},{gained},{shares},{percents}")
     }
 
     fn check_rasters(&self, folder: &Path, cells: impl Iterator<Item = usize>) {
@@ -218,7 +228,7 @@ fn check_drawn_city(name: &str, width: usize, depth: usize, seed: u64) {
 
     let city = City::read(&folder, width);
     city.check_rasters(&folder, 0..width * depth);
-    assert_eq!(csv.lines().next(), Some("park,cells,changed_cells,before,after,lost,gained,shares"));
+    assert_eq!(csv.lines().next(), Some("park,cells,changed_cells,before,after,lost,gained,shares,percents"));
     let lines: Vec<_> = csv.lines().skip(1).collect();
     let model: Vec<_> =
         city.cells_by_park().iter().map(|(&park, cells)| city.csv_line(park, cells)).collect();
