@@ -1,7 +1,7 @@
 // One park's sunlight, added up cell by cell, and who takes it.
 
 import ./front { Front }
-import ./percent { Loss, Percent, percents_of }
+import ./percent { Loss, Percent, is_rounding, percents_of }
 import ./row { Light, ParkId, ProposalId, Row }
 import ./rules { Measure }
 import ./sun { Sun }
@@ -88,6 +88,7 @@ pub spec fn Report.is_right(self, rows: [Row], suns: [Sun]) -> Bool {
     })
     and @shares.sum(share => share.lost) == @lost
     and is_in_order(@shares)
+    and has_right_percents(@shares)
     and every proposal: ProposalId {
       is_charged = rules.park_total(rows, suns, @park, :charged_to(proposal)) > 0
       @shares.count(share => share.proposal == proposal) == Int(is_charged)
@@ -124,6 +125,10 @@ pub spec fn figures_of(
 
 spec fn is_in_order(shares: [Share]) -> Bool {
   every i in 1..shares.size { shares[i - 1].proposal < shares[i].proposal }
+}
+
+spec fn has_right_percents(shares: [Share]) -> Bool {
+  is_rounding(shares.map(share => share.lost), shares.map(share => share.percent))
 }
 
 pub fn Account.new() -> Account {
@@ -188,13 +193,20 @@ pub fn Account.report(self, park: ParkId) -> Report {
     and result.gained == @total(:gained)
   claim every share in result.shares { share.lost == @total(:charged_to(share.proposal)) }
   claim is_in_order(result.shares) and result.effects.is_empty()
+  claim has_right_percents(result.shares)
   claim every proposal: ProposalId {
     result.shares.count(share => share.proposal == proposal)
       == Int(@total(:charged_to(proposal)) > 0)
   }
 
-  charges = @shares.entry_list().sorted_by(charge => charge.key)
-  percents = percents_of(charges.map(charge => Loss(charge.value)))
+  var shares = @shares
+    .map((proposal, lost) => Share { proposal, lost, percent: 0 })
+    .sorted_by(share => share.proposal)
+  prove every proposal: ProposalId {
+    shares.count(share => share.proposal == proposal) == Int(@shares.has(proposal))
+  }
+
+  fill_in_percents(edit shares)
   Report {
     park,
     cells: @cells,
@@ -203,8 +215,26 @@ pub fn Account.report(self, park: ParkId) -> Report {
     after: @after,
     lost: @lost,
     gained: @after - (@before - @lost),
-    shares: List.filled_by(charges.size, i => {
-      Share { proposal: charges[i].key, lost: charges[i].value, percent: percents[i] }
-    }),
+    shares,
   }
+}
+
+fn fill_in_percents(edit shares: List<Share>) {
+  proved require every share in shares { share.lost > 0 }
+  claim has_right_percents(shares) and shares.size == (old shares).size
+  claim every i, share in shares {
+    share.proposal == (old shares)[i].proposal and share.lost == (old shares)[i].lost
+  }
+
+  claim shares.sum(share => share.lost) == (old shares).sum(share => share.lost)
+  claim every proposal: ProposalId {
+    shares.count(share => share.proposal == proposal)
+      == (old shares).count(share => share.proposal == proposal)
+  }
+
+  losses = shares.map(share => Loss(share.lost))
+  percents = percents_of(losses)
+  for i, percent in percents { shares[i].percent = percent }
+  prove shares.map(share => share.lost) == losses
+  prove shares.map(share => share.percent) == percents
 }

@@ -3,6 +3,7 @@
 // defined.
 
 import ./account { Effect, Report }
+import ./percent
 import ./row { Light, ParkId, ProposalId, Row, no_park }
 import ./rules {
   City, cell_loss, cell_total, height, is_blocked, is_built_over, is_on_map, loss_in, loss_of,
@@ -114,14 +115,22 @@ pub proof fn there_is_one_right_report(a: Report, b: Report, rows: [Row], suns: 
 
   shares_are_found(a, b, rows, suns)
   shares_are_found(b, a, rows, suns)
-  same_members_sorted(a.shares, b.shares, (first, second) => first.proposal < second.proposal)
+  same_members_sorted(proposals_in(a), proposals_in(b), (first, second) => first < second)
+  prove a.shares.map(share => share.lost) == b.shares.map(share => share.lost)
+  percent.there_is_one_rounding(
+    a.shares.map(share => share.lost),
+    a.shares.map(share => share.percent),
+    b.shares.map(share => share.percent),
+  )
 }
+
+spec fn proposals_in(report: Report) -> [ProposalId] { report.shares.map(share => share.proposal) }
 
 proof fn shares_are_found(a: Report, b: Report, rows: [Row], suns: [Sun]) {
   require a.is_right(rows, suns), b.is_right(rows, suns), a.park == b.park
-  claim every share in a.shares { b.shares.has(share) }
+  claim every share in a.shares { proposals_in(b).has(share.proposal) }
 
-  prove every share in a.shares { b.shares.has(share) } by {
+  prove every share in a.shares { proposals_in(b).has(share.proposal) } by {
     prove b.shares.count(each => each.proposal == share.proposal) > 0
   }
 }

@@ -2,6 +2,7 @@
 // `is_right`, and these follow from that, so they'd show a mistake in how it's defined.
 
 import ./account { Report, Share }
+import ./percent
 import ./row { ParkId, ProposalId, Row, no_park, no_proposal }
 import ./rules { cell_total, has_a_part, height, is_lost, is_map, park_total, row_total }
 import ./sun { Sun }
@@ -15,6 +16,37 @@ pub proof fn the_figures_balance(report: Report, rows: [Row], suns: [Sun]) {
   claim 0 <= report.changed_cells <= report.cells
 
   parks_balance(rows, suns, report.park)
+}
+
+// The percentages account for all that the park loses, and each is less than a point from its
+// share's exact part of that.
+pub proof fn the_percents_are_of_the_loss(report: Report, rows: [Row], suns: [Sun]) {
+  require report.is_right(rows, suns)
+  claim report.shares.is_empty() == (report.lost == 0)
+  claim report.lost == 0 or report.shares.sum(share => share.percent) == 100
+  claim every share in report.shares {
+    (share.percent - 1) * report.lost < 100 * share.lost < (share.percent + 1) * report.lost
+  }
+}
+
+// A proposal that takes more than another is never made to look better.
+pub proof fn a_larger_share_has_no_smaller_percent(
+  report: Report,
+  larger: Size,
+  smaller: Size,
+  rows: [Row],
+  suns: [Sun],
+) {
+  require report.is_right(rows, suns), larger < report.shares.size, smaller < report.shares.size
+  require report.shares[larger].lost > report.shares[smaller].lost
+  claim report.shares[larger].percent >= report.shares[smaller].percent
+
+  percent.rounding_keeps_the_order(
+    report.shares.map(share => share.lost),
+    report.shares.map(share => share.percent),
+    larger,
+    smaller,
+  )
 }
 
 // If nothing is lowered, a park gains no sunlight, whether or not it's built on.
