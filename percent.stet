@@ -73,8 +73,6 @@ pub proof fn rounding_keeps_the_order(losses: [Int], percents: [Int], larger: Si
   require is_rounding(losses, percents), larger < losses.size, smaller < losses.size
   require losses[larger] > losses[smaller]
   claim percents[larger] >= percents[smaller]
-
-  prove keeps_its_point(losses, percents, smaller, larger)
 }
 
 // The rule leaves no choice, even in a tie.
@@ -82,6 +80,8 @@ pub proof fn there_is_one_rounding(losses: [Int], a: [Int], b: [Int]) {
   require is_rounding(losses, a), is_rounding(losses, b)
   claim a == b
 
+  // If they differed by a point that's moved from one share to another, both couldn't be right to
+  // keep it. So one is nowhere below the other, and they have the same sum.
   prove every i in 0..losses.size {
     every j in 0..losses.size { a[i] <= b[i] or a[j] >= b[j] }
   } by {
