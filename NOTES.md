@@ -5,7 +5,7 @@
   be within a point. They do add up (rule 14), since a park's attributed losses have to add up to its
   total. The price is that one may not be the nearest whole number, and equal shares may differ by a
   point: three equal shares show 34, 33 and 33. Rounding each by itself would show 33 three times,
-  and would show 0 for every one of 201 equal shares.
+  and the 314 shares of the 6,000 by 4,000 sample city's streets would add up to 36 on day 80.
 
 ## Rules that must always hold
 1. A cell gets a sun's minutes exactly when no cell on its ray to that sun is in the way, however

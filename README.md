@@ -2,8 +2,9 @@
 
 A library for Rust that shows what sunlight proposed buildings would take from parks and streets.
 You push a height map a row at a time, starting from the sunward side. Each row comes back as minutes
-of sunlight per cell. As each park is passed, you get its loss and each proposal's share of it.
-If you ask, you also get what each proposal takes alone, and what refusing it would spare.
+of sunlight per cell. As each park is passed, you get its loss and each proposal's share of it, in
+cell-minutes and as a percentage. If you ask, you also get what each proposal takes alone, and what
+refusing it would spare.
 
 ## Using it
 Build the crate, and add `stet_shadows = { path = "…/dist/rust" }` to your dependencies.
@@ -20,6 +21,7 @@ Build the crate, and add `stet_shadows = { path = "…/dist/rust" }` to your dep
 | `Mapper::with_effects(width, &suns, &parks)` | The same, but each report also lists its `effects`, which are described below. |
 | `mapper.push(&row)` | Each cell has its existing and proposed height in millimeters, and the numbers of its proposal and its park, or 0. It returns each cell's minutes `before`, `after` and `lost`, and a report on each park that ends here. |
 | `mapper.finish()` | Fails if the rows ended before some park did. |
+| `percents_of(&losses)` | Turns shares that you've added up over several sweeps into percentages, as a report would. Give it each proposal's cell-minutes, which have to be above 0, in the order of their numbers. |
 
 - **A sun** is the way its light travels: so many `columns` across and `rows` onward while it drops so
   many millimeters. It may be anywhere on the first row's side of the sky, including straight along
@@ -45,6 +47,19 @@ Build the crate, and add `stet_shadows = { path = "…/dist/rust" }` to your dep
   take sunlight if it's built alone. To see how much, ask for effects.
 
 NOTES.md has the other rules that a planner should know about.
+
+## Percentages
+Each share has a `percent`, with or without effects. It's that share's part of the park's `lost`, as a
+whole number from 0 to 100, so 44 means "this proposal is charged with 44% of the park's loss". It isn't
+a part of `before`, and sunlight that's gained plays no part. A park that loses nothing has no shares.
+
+- **A park's percentages add up to exactly 100.** Each is rounded down, and the points that are left go
+  to the largest remainders, one each. In a tie, the proposal with the lower number gets the point.
+- **Each is less than a point from the exact figure,** but it isn't always the nearest whole number.
+  Three equal shares show 34, 33 and 33. A larger share never shows less than a smaller one.
+- **A share that's under 1% shows 0 or 1,** and is listed either way. Where hundreds of proposals shade
+  a park, most are that small, so compare their cell-minutes.
+- **Don't add or average the percentages of two sweeps.** Add their shares, and call `percents_of`.
 
 ## Which figure answers which question
 A sweep with effects gives three figures for each park and proposal, in cell-minutes. To *leave out* a
@@ -80,6 +95,14 @@ and the day of the year. It reads existing.i32, proposed.i32, proposals.u32 and 
 before.u32, after.u32 and lost.u32 beside them. All are raw little-endian numbers, row by row from the
 northwest corner. A run that fails partway leaves the last results, and runs in one folder take turns.
 The job needs Rust 1.89 or later.
+
+The CSV has a line for each park:
+
+    park,cells,changed_cells,before,after,lost,gained,shares,percents
+    1,6000,0,4320000,3008055,1311945,0,1=578040 2=484860 3=249045,1=44 2=37 3=19
+
+`shares` and `percents` list the same proposals, and are empty if nothing is lost. The percentages are
+of the whole day's loss, with both sweeps added.
 
 With `--effects` as its last argument, it writes the same rasters, and prints this CSV instead:
 
@@ -121,6 +144,10 @@ For any map, suns and parks:
   cells. `after` is `before - lost + gained`, and `lost` is never more than `before`.
 - Each lost minute of a cell goes to one proposal, and the shares add up exactly to `lost`. A report
   lists each proposal that's charged anything once, in the order of their numbers, and no other.
+- Each share's `percent` is from 0 to 100, and less than a point from its exact part of `lost`. A larger
+  share never has a smaller one, and if a park loses anything, they add up to exactly 100. The points
+  that rounding down leaves go to the largest remainders, and in a tie to the lower number.
+  `percents_of` follows the same rule for any shares.
 - A proposal is only charged if it builds into the ray that lit one of the park's cells, or lowers
   or builds over that cell itself. Nothing is charged to proposal 0.
 - With effects, a proposal's `alone` is the `lost` of a separate sweep in which all the others are left
@@ -139,7 +166,8 @@ For any map, suns and parks:
 - No call panics, except at the check for overflow that's described below.
 
 The claims are on the calls in shadows.stet, and rules.stet defines their terms. line.stet ties those
-to the true line, and reports.stet and effects.stet say what follows for a report.
+to the true line, and reports.stet and effects.stet say what follows for a report. The rule for
+percentages is in percent.stet.
 
 **Where the proofs stop.** Where the true line runs between two cells, they allow the ray to take
 either. They're about the Stet source, and say nothing of time or of running out of memory. The speed
@@ -151,8 +179,9 @@ and memory above were measured by hand.
 - That the limits are a leap year and 500 km. The claims take them from the code.
 - That if nothing is lowered, building more never makes a park's loss smaller.
 - That a ray forgets a proposal once its shadow ends, so that memory doesn't grow with the rows.
-- The compiled crate, and all the Rust code, including where the sun is, adding up two sweeps, and
-  what's left in the folder when runs overlap, fail or are killed.
+- The compiled crate, and all the Rust code, including where the sun is, adding up two sweeps, which
+  shares the job takes its percentages from, and what's left in the folder when runs overlap, fail or
+  are killed.
 
 The tests compare with models that look from each cell toward each sun:
 
