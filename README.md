@@ -29,11 +29,15 @@ Build the crate, and add `stet_shadows = { path = "…/dist/rust" }` to your dep
   add the results.
 - **Rays follow the grid.** They stay within a cell and a millimeter of the true line, however long
   the shadow.
+- **Shadows are about half a cell short,** since heights are compared at the middle of each cell. So use
+  cells that are small beside the buildings. With 1 m cells on a London day in March, the loss behind a
+  3 m building came out 14% too low, and behind a 30 m one, 1%. With 5 m cells, those were 59% and 6%.
 - **A ray can pass between two cells that touch only at a corner,** so draw diagonal walls at least two
   cells thick. Behind one that's a single cell thick, a London day's loss came out about a fifth too
   low, and a 45° sun's loss was half of what it should be.
-- **Each cell is flat,** so a bare slope casts a little shade on itself. In London, the slopes that were
-  tried got up to 6% too little sun at 1 in 5, and up to 11% at 3 in 5.
+- **Each cell is flat,** so a bare slope casts some shade on itself, most of all if it faces away from
+  the sun. In London, the slopes that were tried got up to 10% too little sun at 1 in 5, and up to 46%
+  at 3 in 5.
 - **Nothing outside the map casts a shadow,** so include a margin around what you measure.
 - **A park's cell that rises is built over.** It has no sunlight afterwards, and all that it has today
   is charged to its own proposal. It still casts a shadow from its new height, and counts in `cells`
@@ -130,13 +134,13 @@ Each park that's still open also keeps figures for the proposals whose shadows h
 
 ## What's proved
 For any map, suns and parks:
-- A cell gets a sun's minutes exactly when no cell on its ray is in the way, however many rows back,
-  and it isn't built over.
+- A cell gets a sun's minutes exactly when it isn't built over, and no cell on its ray to that sun is
+  in the way, however many rows back.
 - A cell that's built over has no sunlight afterwards. It loses all that it has today, and no more, to
   its own proposal.
-- A ray follows the true line to the sun, at any length. If a cell is shaded and isn't built over, then
-  a cell that's less than a cell from that line stands above it. If it's lit, then at each step toward
-  the sun there's such a cell that's outside the map, or less than a millimeter above the line.
+- A ray stays less than a cell from the true line to the sun, at any length. Where it's blocked, the
+  cell in its way is higher than that line. Where it gets through, no cell that it crosses is higher
+  than the line by a millimeter or more.
 - Raising buildings never adds sunlight to an unchanged cell. If nothing is lowered, no park gains any,
   whether or not it's built on.
 - A minute is lost only if the cell is lit today, so ground already in shade is never a new loss.
@@ -147,13 +151,14 @@ For any map, suns and parks:
 - Each share's `percent` is from 0 to 100, and less than a point from its exact part of `lost`. A larger
   share never has a smaller one, and if a park loses anything, they add up to exactly 100. The points
   that rounding down leaves go to the largest remainders, and in a tie to the lower number.
-  `percents_of` follows the same rule for any shares.
+  `percents_of` follows the same rule, and in a tie gives the point to the share that's listed first.
 - A proposal is only charged if it builds into the ray that lit one of the park's cells, or lowers
   or builds over that cell itself. Nothing is charged to proposal 0.
-- With effects, a proposal's `alone` is the `lost` of a separate sweep in which all the others are left
-  out, and its `spared` is how much less a sweep loses in which only it is left out. Its `share` is
-  what it's charged. A report lists each proposal for which any of the three isn't 0 once, in the order
-  of their numbers, and no other. Without effects, it lists none.
+- A proposal's `alone` is exactly what the park would lose in a separate sweep with all the others left
+  out. Its `spared` is exactly how much less the park would lose with only this one left out. Its
+  `share` is what it's charged.
+- A report's effects list a proposal exactly if one of those three isn't 0. Each is listed once, in the
+  order of their numbers. A sweep without effects lists none.
 - If none of a park's own cells is lowered, `spared` is at least 0 and at most the share, and the share
   is at most `alone`.
 - Asking for effects changes no cell's minutes, no other figure or share of a report, and nothing about
@@ -163,15 +168,17 @@ For any map, suns and parks:
   than a leap year, or a park is listed twice.
 - A row whose heights are in range is refused exactly if it has the wrong width, a changed height with
   no proposal, or a park that's unlisted or passed. A refused row changes nothing.
-- No call panics, except at the check for overflow that's described below.
+- No call to the library panics, except at the check for overflow that's described below.
 
 The claims are on the calls in shadows.stet, and rules.stet defines their terms. line.stet ties those
 to the true line, and reports.stet and effects.stet say what follows for a report. The rule for
 percentages is in percent.stet.
 
-**Where the proofs stop.** Where the true line runs between two cells, they allow the ray to take
-either. They're about the Stet source, and say nothing of time or of running out of memory. The speed
-and memory above were measured by hand.
+**Where the proofs stop.** They're about the grid, and don't say how close a figure is to the real
+city's. They compare a cell with the true line only at its middle, and where the line runs between two
+cells, they let the ray take either. So they allow the short shadows, leaking diagonal walls and
+self-shading slopes that are described under "Using it". They cover the Stet source, and say nothing of
+time or of running out of memory. The speed and memory above were measured by hand.
 
 **Only tested:**
 - Which of those two cells a ray takes, and the order of the parks that end in the same row.
