@@ -64,3 +64,75 @@ on day 80 with 1 m cells unless it says otherwise.
 - Effects on the 6,000 by 4,000 city, at ten places and days. They took 2 to 7 times as long.
 - The job on mirrored maps, at the poles and the equator, with bad arguments, through a link, three
   runs at once, killed, with an input cut short, and with no room for its rasters or its CSV.
+
+## 2027-01-09, at db1633d
+This looked where the review above didn't. It found two more bugs, both in the sample job, and none in
+the library. No code has changed since that review, so its two bugs are still open too.
+
+### Bugs, worst first
+1. **If the job's folder is swapped during a run, the run deletes the other study's results, or passes
+   off another run's unfinished rasters as results.**
+   - Input: make `a` and `b` by `sample_city a 6000 4000` and the same for `b`, and run the job in `b`
+     so that it has results. Then `ln -sfn a current`, and `shadow_job current 6000 1000 51.5 172`. A
+     second into the run, `ln -sfn b current`. `mv a a.old; mv b a` does the same, with no link.
+   - Right answer: the run finishes in the folder that it began in, or it fails and changes nothing.
+     README.md says that a run that fails partway leaves the last results, and `b` was never its folder.
+   - What it did: deleted `b`'s before.u32, after.u32 and lost.u32, and exited with 1 and
+     "current/before.u32: No such file or directory". It left its `.partial` files in `a`. That
+     happened in all four tries.
+   - Second input: the same, but swap two seconds in, and at once start another run in `current`, with
+     `--effects` so that it's the slower one.
+   - Right answer: both succeed, and the cells of each lost.u32 add up to 1,080,742,335. NOTES.md says
+     that any rasters that are there are whole and from one run.
+   - What it did: the first run exited with 0. A copy of `current`'s lost.u32 that was taken then added
+     up to 175,473,690, and in another try to 194,859,120. The second run then failed, and neither
+     folder had any results.
+   - It does the same in a single folder if shadow_job.lock is deleted before the second run (207,244,365).
+     A user could well take that file for stale, since it always stays, and a waiting run says nothing.
+2. **A run that fails as it replaces the rasters destroys the last results, and its own too.**
+   - Input: the map of the percentages ticket's case 7, with the results of day 80. Protect one of them
+     by `chattr +i lost.u32`, or put a folder in its place. Then `shadow_job . 300 1000 51.5 172`.
+   - Right answer: an error, with day 80's rasters still there. README.md says that a run that fails
+     partway leaves the last results. NOTES.md only lets some go missing if the run is killed.
+   - What it did: exited with 1 and "lost.u32: Operation not permitted". before.u32 and after.u32 were
+     gone, and there were no `.partial` files and no CSV.
+   - With the first rename made to fail as on a full disk, by
+     `strace -f -e inject=rename:error=ENOSPC:when=1`, all three rasters were gone.
+
+### For the owner to decide
+These are at latitude 51.5 with 1 m cells, and on day 80 unless it says otherwise. "Exact" is a model
+written for this review, which tests the line from each cell's middle against the building's box.
+
+- **A sun every 15 minutes can miss a small park altogether.** On day 355, a 150 m tower that's 16 m
+  square stands 490 m south of a park of 10 by 10 m. The job says that the park loses 0, where the exact
+  loss with a sun every 15 seconds is 785. With the park 13 m to the east, it says 1,500 for 787. With
+  the tower 190 m away, it was within 10%.
+- **The job's sun is up to 1.1° too far south,** which only a comment in solar.rs hints at. It's 0.7° out
+  on day 80 and 0.9° on day 266, and right at the solstices. That matters near a shadow's tip. A 100 m
+  tower that's 40 m square stands 120 m south of a park of 50 by 50 m. On day 266 the job gives 28,830.
+  The exact loss is 29,040 under the job's sun, and 17,490 under the real one of 2027.
+- **A proposal can show 91% of a loss that would be the same without it.** Proposal 1 is a 30 m slab
+  along a park's south side, and proposal 2 is a slab just behind it. At 30 m, proposal 2 is charged
+  nothing. At 40 m, the percentages are `1=9 2=91`, though `lost` is still 663,990, and its `spared` is 0.
+  README.md warns of this, but a committee will read the percentage as "causes".
+- **Too small a margin turns ground that's already in shade into a new loss,** with no warning. A 15 m
+  proposal took 11,010 from a park. With a 45 m block that's 15 m from the park cut off the map, it took
+  448,230. Cropping only empty ground moved small parks' losses by 3 to 5%.
+- **A wrong width or unit gives figures that look right,** since the files state neither. Case 7's map is
+  300 wide, and gives `1=44 2=37 3=19`. Given 150, it gives `1=28 2=30 3=42`. With its heights in meters,
+  it loses nothing.
+- **If the CSV can't be written, the run fails with its rasters already replaced.** They're whole, but a
+  script that trusts the exit code would take them for the last run's.
+
+### What was tried, and was right
+- The library in a long-lived host: 4,000 sweeps that were finished or abandoned, 400,000 refused rows,
+  and 100,000 rows with effects. Memory leveled off. 100,000 mappers could be open at once.
+- A mapper that moved to a new thread with a 64 KB stack for each row, a sweep after `fork`, and rows
+  that hit a memory limit and were pushed again. All gave the same report as a plain sweep.
+- 20,000 drawn suns, each beside a multiple of itself. The README's 12 to 17 bytes for each column and sun.
+- The job with 1 and 64 threads, with none to be had, twelve at once in different folders, and under
+  valgrind, which found no errors. The CSV was the same each time.
+- Effects under low suns and with small cells, on the 6,000 by 4,000 city. They took 2 to 6 times as long.
+- A failed read, write, sync or lock left the last results. A study inside another's folder did no harm.
+  A raster of the job's own was read whole as its input. In 20 tries, a run that waited its turn with an
+  old scheme never overwrote a later run's results.
