@@ -1,11 +1,7 @@
 # Notes
 
 ## Open questions
-- Should a park's percentages add up to exactly 100? The ticket that added them only asks that each
-  be within a point. They do add up (rule 14), since a park's attributed losses have to add up to its
-  total. The price is that one may not be the nearest whole number, and equal shares may differ by a
-  point: three equal shares show 34, 33 and 33. Rounding each by itself would show 33 three times,
-  and the 314 shares of the 6,000 by 4,000 sample city's streets would add up to 36 on day 80.
+None.
 
 ## Rules that must always hold
 1. A cell gets a sun's minutes exactly when no cell on its ray to that sun is in the way, however
@@ -40,7 +36,8 @@
 - Where new shadows overlap, each minute is charged to the proposal whose shadow stands highest over
   the cell, and in a tie to the nearer one.
 - Each percentage is rounded down, and the points that are left go to the shares with the largest
-  remainders, one each. In a tie, the proposal with the lower number gets the point.
+  remainders, one each. In a tie, the proposal with the lower number gets the point, so equal shares
+  may differ by one.
 - The sample job's percentages are of the whole day's loss, and are rounded once, by the same rule.
 - Sunlight that a demolition gives back never offsets a loss. It's reported apart, as `gained`.
 - A proposal is all the cells with its number, however many buildings they make. Any number of
