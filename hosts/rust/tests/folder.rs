@@ -1,12 +1,13 @@
 //! Checks what runs of the built job leave in their folder.
-use std::collections::BTreeMap;
+mod common;
+
+use common::{files, OUTPUTS};
 use std::path::{Path, PathBuf};
 use std::process::{Child, Command, Stdio};
 use std::{fs, thread, time::Instant};
 
 const WIDTH: usize = 500;
 const ROWS: usize = 400;
-const OUTPUTS: [&str; 3] = ["before.u32", "after.u32", "lost.u32"];
 
 /// In London, midsummer takes two sweeps and midwinter one.
 const SUMMER: u32 = 172;
@@ -20,20 +21,8 @@ struct Study {
 
 /// Makes a new folder with a park full of proposed towers. It's large enough for a run to take a while.
 fn map(name: &str) -> PathBuf {
-    let folder = PathBuf::from(env!("CARGO_TARGET_TMPDIR")).join(name);
-    if folder.exists() {
-        fs::remove_dir_all(&folder).unwrap();
-    }
-
-    fs::create_dir_all(&folder).unwrap();
-    let layers =
-        [("existing.i32", 0, 0), ("proposed.i32", 9000, 0), ("proposals.u32", 7, 0), ("parks.u32", 0, 1)];
-    for (name, tower, lawn) in layers {
-        let cells = (0..WIDTH * ROWS).map(|cell| if cell % 97 == 0 { tower } else { lawn });
-        fs::write(folder.join(name), cells.flat_map(u32::to_le_bytes).collect::<Vec<_>>()).unwrap();
-    }
-
-    folder
+    let (tower, lawn) = ([0, 9000, 7, 0], [0, 0, 0, 1]);
+    common::map(name, WIDTH, ROWS, |x, y| if (y * WIDTH + x).is_multiple_of(97) { tower } else { lawn })
 }
 
 fn start(folder: &Path, day: u32) -> Child {
@@ -107,11 +96,6 @@ fn a_refused_map_leaves_the_last_results() {
     let output = start(&folder, SUMMER).wait_with_output().unwrap();
     assert_eq!(output.stderr, b"row 200: column 0 changes height, but has no proposal\n");
     assert!(rasters(&folder) == earlier.rasters, "the last results are gone");
-}
-
-fn files(folder: &Path) -> BTreeMap<PathBuf, Vec<u8>> {
-    let paths = fs::read_dir(folder).unwrap().map(|entry| entry.unwrap().path());
-    paths.map(|path| (path.clone(), fs::read(path).unwrap())).collect()
 }
 
 #[test]

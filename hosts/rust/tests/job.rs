@@ -1,20 +1,11 @@
 //! Runs the built job on small maps.
+mod common;
+
+use common::{map, three_towers};
 use std::path::{Path, PathBuf};
 use std::{fs, process::Command};
 
 const SIDE: usize = 41;
-
-/// Writes a map. `cell` gives each cell's existing height, proposed height, proposal and park.
-fn map(name: &str, width: usize, rows: usize, cell: impl Fn(usize, usize) -> [i32; 4]) -> PathBuf {
-    let folder = PathBuf::from(env!("CARGO_TARGET_TMPDIR")).join(name);
-    fs::create_dir_all(&folder).unwrap();
-    for (layer, name) in ["existing.i32", "proposed.i32", "proposals.u32", "parks.u32"].iter().enumerate() {
-        let bytes = (0..width * rows).flat_map(|i| cell(i % width, i / width)[layer].to_le_bytes());
-        fs::write(folder.join(name), bytes.collect::<Vec<_>>()).unwrap();
-    }
-
-    folder
-}
 
 /// A flat map of 1 m cells, with a 10 m tower proposed in its middle, between park 1 to the north and
 /// park 2 to the south.
@@ -104,17 +95,6 @@ fn a_tower_that_covers_a_park_takes_all_its_sunlight() {
             assert_eq!(rasters.each_ref().map(|raster| raster[cell]), [daylight, 0, daylight]);
         }
     }
-}
-
-/// A park with a tall tower behind a low one to its south, and a third to its east, if they're proposed.
-fn three_towers(name: &str, proposed: &[i32]) -> PathBuf {
-    map(name, 300, 150, |x, y| match (x, y) {
-        (100..=199, 0..=59) => [0, 0, 0, 1],
-        (130..=169, 105..=129) if proposed.contains(&1) => [0, 150_000, 1, 0],
-        (130..=169, 70..=94) if proposed.contains(&2) => [0, 60_000, 2, 0],
-        (210..=239, 0..=29) if proposed.contains(&3) => [0, 40_000, 3, 0],
-        _ => [0; 4],
-    })
 }
 
 #[test]

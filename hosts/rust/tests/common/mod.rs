@@ -1,0 +1,49 @@
+//! What the tests of the built job share.
+#![allow(dead_code)] // Each file of tests uses only some of it.
+use std::collections::BTreeMap;
+use std::fs;
+use std::path::{Path, PathBuf};
+
+pub const INPUTS: [&str; 4] = ["existing.i32", "proposed.i32", "proposals.u32", "parks.u32"];
+pub const OUTPUTS: [&str; 3] = ["before.u32", "after.u32", "lost.u32"];
+
+/// The bytes of each file in a folder, by its name.
+pub type Files = BTreeMap<String, Vec<u8>>;
+
+pub fn files(folder: &Path) -> Files {
+    let paths = fs::read_dir(folder).unwrap().map(|entry| entry.unwrap().path());
+    let name = |path: &Path| path.file_name().unwrap().to_str().unwrap().to_owned();
+    paths.filter(|path| path.is_file()).map(|path| (name(&path), fs::read(path).unwrap())).collect()
+}
+
+/// Makes a folder that holds just these files, in place of any that's there.
+pub fn folder_of(name: impl AsRef<Path>, files: &Files) -> PathBuf {
+    let folder = Path::new(env!("CARGO_TARGET_TMPDIR")).join(name);
+    if folder.exists() {
+        fs::remove_dir_all(&folder).unwrap();
+    }
+
+    fs::create_dir_all(&folder).unwrap();
+    files.iter().for_each(|(name, bytes)| fs::write(folder.join(name), bytes).unwrap());
+    folder
+}
+
+/// Writes a map in a new folder. `cell` gives each cell's existing height, proposed height, proposal and park.
+pub fn map(name: &str, width: usize, rows: usize, cell: impl Fn(usize, usize) -> [i32; 4]) -> PathBuf {
+    let bytes = |layer: usize| {
+        (0..width * rows).flat_map(|i| cell(i % width, i / width)[layer].to_le_bytes()).collect()
+    };
+
+    folder_of(name, &(0..4).map(|layer| (INPUTS[layer].to_owned(), bytes(layer))).collect())
+}
+
+/// A park with a tall tower behind a low one to its south, and a third to its east, if they're proposed.
+pub fn three_towers(name: &str, proposed: &[i32]) -> PathBuf {
+    map(name, 300, 150, |x, y| match (x, y) {
+        (100..=199, 0..=59) => [0, 0, 0, 1],
+        (130..=169, 105..=129) if proposed.contains(&1) => [0, 150_000, 1, 0],
+        (130..=169, 70..=94) if proposed.contains(&2) => [0, 60_000, 2, 0],
+        (210..=239, 0..=29) if proposed.contains(&3) => [0, 40_000, 3, 0],
+        _ => [0; 4],
+    })
+}
