@@ -1,5 +1,7 @@
 //! What the tests of the built job share.
 #![allow(dead_code)] // Each file of tests uses only some of it.
+pub mod stepped;
+
 use std::collections::BTreeMap;
 use std::fs;
 use std::path::{Path, PathBuf};
@@ -46,4 +48,9 @@ pub fn three_towers(name: &str, proposed: &[i32]) -> PathBuf {
         (210..=239, 0..=29) if proposed.contains(&3) => [0, 40_000, 3, 0],
         _ => [0; 4],
     })
+}
+
+/// Whether each raster among these files is that of `whole`. Some may be missing.
+pub fn rasters_are_from(files: &Files, whole: &Files) -> bool {
+    OUTPUTS.iter().all(|&name| !files.contains_key(name) || files.get(name) == whole.get(name))
 }
