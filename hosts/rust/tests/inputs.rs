@@ -4,7 +4,8 @@ mod common;
 use common::stepped::{Ending, Run, Study};
 use common::{files, three_towers, Files, INPUTS};
 use std::fs::{self, File};
-use std::{os::unix::fs::FileExt, path::Path};
+use std::os::unix::fs::{FileExt, PermissionsExt};
+use std::path::Path;
 
 /// Returns an input's cells with its rows upside down and mirrored, and its first cell changed.
 fn other_cells(path: &Path) -> Vec<u8> {
@@ -78,5 +79,62 @@ fn a_run_finishes_with_its_own_map_if_a_file_is_renamed_over_an_input() {
             assert_eq!(ending.as_ref(), Ok(&study.summer.csv));
             assert!(left == study.summer.files);
         }
+    }
+}
+
+#[test]
+fn at_whichever_step_an_input_is_written_to_the_run_fails_unless_its_rasters_are_done() {
+    let study = Study::small("written_at_each_step", 9000);
+    let summer = &study.summer;
+    let done = *summer.steps_to("sync").last().unwrap();
+    for step in summer.steps_to("read")[0]..summer.calls.len() {
+        // Each input meets each change in any eight steps, which is less than a row takes.
+        let (name, change) = (INPUTS[step % 4], [overwrite, cut_short][step / 4 % 2]);
+        let (ending, left) = disturb(&study, step, name, change);
+        let has_failed = is_blamed(name, &ending) && left == study.earlier;
+        let is_whole = ending.as_ref() == Ok(&summer.csv) && left == summer.files;
+        assert!(has_failed || step > done && is_whole, "{name} at step {step}: {ending:?}");
+    }
+}
+
+/// As a write through a memory map may, or one within a tick of a coarse clock.
+fn overwrite_keeping_time(path: &Path) {
+    let time = fs::metadata(path).unwrap().modified().unwrap();
+    overwrite(path);
+    open(path).set_modified(time).unwrap();
+}
+
+#[test]
+fn a_write_that_leaves_no_trace_in_a_files_time_still_never_mixes_two_maps() {
+    let study = Study::small("time_kept", 9000);
+    for name in INPUTS {
+        let old = (Ok(study.summer.csv.clone()), study.summer.files.clone());
+        let whole = [old, disturb(&study, 0, name, overwrite)];
+        for step in 0..study.summer.calls.len() {
+            let outcome @ (ending, left) = &disturb(&study, step, name, overwrite_keeping_time);
+            let has_failed = is_blamed(name, ending) && *left == study.earlier;
+            assert!(has_failed || whole.contains(outcome), "{name} at step {step}: {ending:?}");
+        }
+    }
+}
+
+#[test]
+fn nothing_that_leaves_an_open_input_unwritten_disturbs_a_run() {
+    let changes: [fn(&Path); 5] = [
+        rename_over,
+        |path| fs::remove_file(path).unwrap(),
+        |path| fs::rename(path, path.parent().unwrap().with_extension("moved")).unwrap(),
+        |path| fs::set_permissions(path, PermissionsExt::from_mode(0o600)).unwrap(),
+        |path| {
+            fs::hard_link(path, path.with_extension("link")).unwrap();
+            fs::remove_file(path.with_extension("link")).unwrap();
+        },
+    ];
+
+    let study = Study::small("unwritten", 9000);
+    for step in study.summer.steps_to("read")[0]..study.summer.calls.len() {
+        let (ending, left) = disturb(&study, step, INPUTS[step % 4], changes[step % 5]);
+        assert_eq!(ending.as_ref(), Ok(&study.summer.csv), "step {step}");
+        assert!(left == study.summer.files, "step {step}");
     }
 }
