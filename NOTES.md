@@ -31,6 +31,8 @@ None.
 14. A share's `percent` is a whole number from 0 to 100, less than one point from its exact percentage
     of the park's `lost`. If a park loses anything, its percentages add up to exactly 100.
 15. Within a park, a larger share never has a smaller `percent`.
+16. A run of the job that succeeds gives the whole figures of one map and one day, in its CSV and its
+    rasters.
 
 ## Other rules
 - Where new shadows overlap, each minute is charged to the proposal whose shadow stands highest over
@@ -58,6 +60,8 @@ None.
 - The sample job takes a sun for every 15 minutes of solar time, from sunrise to sunset.
 - Runs of the job in one folder take turns, by locking shadow_job.lock, which stays there. Each prints
   its own CSV, and the rasters are those of the last to finish.
+- A run's map is the one that's there when it starts, even if it then waits its turn. Touching an input
+  counts as writing to it, and so does saving the same cells again.
 - The job replaces its three rasters only once it has swept the whole map, so it needs disk space for
   both sets. A link in a raster's place is replaced, and not written through.
 - A run that's killed may leave `.partial` files, which the next run removes. If it's killed just as

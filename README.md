@@ -100,6 +100,18 @@ before.u32, after.u32 and lost.u32 beside them. All are raw little-endian number
 northwest corner. A run that fails partway leaves the last results, and runs in one folder take turns.
 The job needs Rust 1.89 or later.
 
+**If an input is written to or cut short during a run,** the run fails and names that file. To save a
+scheme without stopping a run, rename a new file over the input, and the run finishes with the map that
+it began with. The job watches each file's size and modification time, and compares what each sweep reads
+with a checksum from the start. So these writes can't be noticed:
+- One that comes after the new rasters are written, while they're put in place or the CSV is printed.
+- One that leaves the size and time as they were, if it's to cells that the run has read for the last
+  time, or is undone before they're read. A write through a memory map may do that, as may one that sets
+  the time back, or one on a disk with a coarse clock. In these cases and the one above, the figures are
+  still wholly those of the map that the run began with.
+- One that's part of a save that's under way as the run begins, if it writes nothing more that the job
+  can notice. The job takes the four files as it first finds them, so finish saving before you start it.
+
 The CSV has a line for each park:
 
     park,cells,changed_cells,before,after,lost,gained,shares,percents

@@ -1,16 +1,17 @@
 //! Streams a city's rasters through the library for one day, and prints what each park loses as CSV.
 //! With `--effects`, it prints what each proposal does to each park instead.
+mod inputs;
 mod outputs;
 mod raster;
 mod solar;
 
+use inputs::Inputs;
 use outputs::Outputs;
-use raster::Raster;
 use solar::Edge;
 use std::collections::BTreeMap;
 use std::io::{self, Write};
 use std::{error::Error, fmt::Display, ops::RangeInclusive, path::Path, process::ExitCode, str::FromStr};
-use stet_shadows::{percents_of, Mapper, Park, Report, Row};
+use stet_shadows::{percents_of, Mapper, Park, Report};
 
 type Result<T> = std::result::Result<T, Box<dyn Error>>;
 
@@ -74,15 +75,8 @@ fn run(args: &[String]) -> Result<()> {
     let latitude = number("LATITUDE", latitude, -90.0..=90.0)?;
     let day = number("DAY_OF_YEAR", day, 1..=366)?;
 
-    let open = |name| Raster::open(&Path::new(folder).join(name), width);
-    let (mut existing, mut proposed) = (open("existing.i32")?, open("proposed.i32")?);
-    let (mut proposals, mut parks) = (open("proposals.u32")?, open("parks.u32")?);
-    let rows = existing.rows;
-    if [proposed.rows, proposals.rows, parks.rows] != [rows; 3] {
-        return Err("the four rasters aren't the same size".into());
-    }
-
-    let mut outputs = Outputs::create(Path::new(folder), width, rows)?;
+    let mut inputs = Inputs::open(Path::new(folder), width)?;
+    let mut outputs = Outputs::create(Path::new(folder), width, inputs.rows)?;
     let mut totals = BTreeMap::<u32, Totals>::new();
 
     // A summer sun shines from both sides in one day. Each side gets a sweep, and their minutes add up.
@@ -93,26 +87,19 @@ fn run(args: &[String]) -> Result<()> {
             continue;
         }
 
-        let order = (0..rows).map(|n| if edge == Edge::North { n } else { rows - 1 - n });
         let begin = if has_effects { Mapper::with_effects } else { Mapper::new };
-        let mut mapper = begin(width as usize, &suns, &list_parks(&mut parks, order.clone())?)?;
-        for y in order {
-            let row = Row {
-                existing: existing.read(y, i32::from_le_bytes)?,
-                proposed: proposed.read(y, i32::from_le_bytes)?,
-                proposals: proposals.read(y, u32::from_le_bytes)?,
-                parks: parks.read(y, u32::from_le_bytes)?,
-            };
-
-            let output = mapper.push(&row).map_err(|error| format!("row {y}: {error}"))?;
-            outputs.add(y, &output.light)?;
-            for report in &output.passed {
-                totals.entry(report.park).or_default().add(report);
-            }
+        let begin = |parks: &[Park]| Ok(begin(width as usize, &suns, parks)?);
+        if let Err(error) = sweep(edge, begin, &mut inputs, &mut outputs, &mut totals) {
+            // A row may only have been refused because it was a mix of two maps.
+            inputs.check_times()?;
+            inputs.check_cells()?;
+            return Err(error);
         }
-
-        mapper.finish()?;
     }
+
+    // Syncing can take seconds, so the last look at the inputs comes after it.
+    outputs.sync()?;
+    inputs.check_times()?;
 
     // This comes first, so that neither the rasters nor the next run wait for whoever reads the CSV.
     outputs.publish()?;
@@ -123,16 +110,38 @@ fn run(args: &[String]) -> Result<()> {
     }
 }
 
+/// Pushes every row from one edge, and adds what comes back to the drafts and the totals.
+fn sweep(
+    edge: Edge,
+    begin: impl Fn(&[Park]) -> Result<Mapper>,
+    inputs: &mut Inputs,
+    outputs: &mut Outputs,
+    totals: &mut BTreeMap<u32, Totals>,
+) -> Result<()> {
+    let rows = inputs.rows;
+    let order = (0..rows).map(|n| if edge == Edge::North { n } else { rows - 1 - n });
+    let mut mapper = begin(&list_parks(inputs, order.clone())?)?;
+    for y in order {
+        let output = mapper.push(&inputs.row(y)?).map_err(|error| format!("row {y}: {error}"))?;
+        outputs.add(y, &output.light)?;
+        for report in &output.passed {
+            totals.entry(report.park).or_default().add(report);
+        }
+    }
+
+    Ok(mapper.finish()?)
+}
+
 fn number<T: FromStr + PartialOrd + Display>(name: &str, text: &str, range: RangeInclusive<T>) -> Result<T> {
     let value = text.parse().ok().filter(|value| range.contains(value));
     value.ok_or_else(|| format!("{name} has to be from {} to {}", range.start(), range.end()).into())
 }
 
 /// Finds each park's last row, in the order of a sweep.
-fn list_parks(parks: &mut Raster, order: impl Iterator<Item = u64>) -> io::Result<Vec<Park>> {
+fn list_parks(inputs: &mut Inputs, order: impl Iterator<Item = u64>) -> io::Result<Vec<Park>> {
     let mut last_rows = BTreeMap::new();
     for (n, y) in order.enumerate() {
-        let mut ids = parks.read(y, u32::from_le_bytes)?;
+        let mut ids = inputs.parks(y)?;
         ids.dedup();
         last_rows.extend(ids.into_iter().filter(|&id| id != 0).map(|id| (id, n)));
     }

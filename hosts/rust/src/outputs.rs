@@ -34,10 +34,12 @@ impl Outputs {
         self.drafts.iter_mut().zip(minutes).try_for_each(|(draft, minutes)| draft.add(y, minutes))
     }
 
-    /// Puts the drafts in place of the last results, and lets the next run begin.
-    pub fn publish(self) -> io::Result<()> {
-        self.drafts.iter().try_for_each(Raster::sync)?;
+    pub fn sync(&self) -> io::Result<()> {
+        self.drafts.iter().try_for_each(Raster::sync)
+    }
 
+    /// Puts the drafts, which have to be synced, in place of the last results, and lets the next run begin.
+    pub fn publish(self) -> io::Result<()> {
         // All the old rasters go first, so that a kill can't leave some from each run.
         self.paths.iter().try_for_each(|path| remove(path))?;
         self.paths

@@ -1,7 +1,7 @@
 //! A file of little-endian 32-bit numbers, read or written a row at a time.
 use std::fs::{File, OpenOptions};
 use std::io::{self, Read, Seek, SeekFrom, Write};
-use std::path::Path;
+use std::{path::Path, time::SystemTime};
 
 pub struct Raster {
     file: File,
@@ -28,16 +28,22 @@ impl Raster {
         Ok(Raster { file, row_bytes, rows })
     }
 
-    pub fn read<T>(&mut self, y: u64, decode: impl Fn([u8; 4]) -> T) -> io::Result<Vec<T>> {
+    /// Returns the file's size, and when it was last written to.
+    pub fn stamp(&self) -> io::Result<(u64, SystemTime)> {
+        let metadata = self.file.metadata()?;
+        Ok((metadata.len(), metadata.modified()?))
+    }
+
+    pub fn read(&mut self, y: u64) -> io::Result<Vec<u8>> {
         let mut bytes = vec![0; self.row_bytes as usize];
         self.file.seek(SeekFrom::Start(y * self.row_bytes))?;
         self.file.read_exact(&mut bytes)?;
-        Ok(bytes.chunks_exact(4).map(|cell| decode([cell[0], cell[1], cell[2], cell[3]])).collect())
+        Ok(bytes)
     }
 
     /// Adds an amount to each cell of a row.
     pub fn add(&mut self, y: u64, amounts: &[u32]) -> io::Result<()> {
-        let cells = self.read(y, u32::from_le_bytes)?;
+        let cells = cells(&self.read(y)?, u32::from_le_bytes);
         let sums: Vec<_> =
             cells.iter().zip(amounts).map(|(cell, more)| (cell + more).to_le_bytes()).collect();
         self.file.seek(SeekFrom::Start(y * self.row_bytes))?;
@@ -48,6 +54,10 @@ impl Raster {
     pub fn sync(&self) -> io::Result<()> {
         self.file.sync_all()
     }
+}
+
+pub fn cells<T>(row: &[u8], decode: impl Fn([u8; 4]) -> T) -> Vec<T> {
+    row.chunks_exact(4).map(|cell| decode([cell[0], cell[1], cell[2], cell[3]])).collect()
 }
 
 pub fn named(path: &Path, error: io::Error) -> io::Error {
