@@ -1,0 +1,85 @@
+//! Switches a run's folder for another, or deletes its lock file, while it's running.
+mod common;
+
+use common::stepped::{Run, Study, Undisturbed};
+use common::{files, folder_of, rasters_are_from, three_towers, Files};
+use std::path::{Path, PathBuf};
+use std::{fs, os::unix::fs::symlink};
+
+#[derive(Clone, Copy, Debug)]
+enum Switch {
+    RepointLink,
+    RenameFolders,
+}
+
+/// Starts day 172 in study `a`, and at one step makes its path lead to `b`.
+/// Returns the run, and where the two studies are then.
+fn switch(how: Switch, a: &Study, b: &Study, step: usize) -> (Run, PathBuf, PathBuf) {
+    let (a, b) = (a.reset(), b.reset());
+    let spare = folder_of(a.with_extension("spare"), &Files::new());
+    match how {
+        Switch::RepointLink => {
+            let link = spare.join("current");
+            symlink(&a, &link).unwrap();
+            let run = Run::start(&link, 172).skip(step);
+            fs::remove_file(&link).unwrap();
+            symlink(&b, &link).unwrap();
+            (run, a, link)
+        }
+        Switch::RenameFolders => {
+            let run = Run::start(&a, 172).skip(step);
+            fs::rename(&a, spare.join("old")).unwrap();
+            fs::rename(&b, &a).unwrap();
+            (run, spare.join("old"), a)
+        }
+    }
+}
+
+fn two_studies(name: &str) -> [Study; 2] {
+    [("a", &[1, 2, 3][..]), ("b", &[3])]
+        .map(|(end, towers)| Study::of(three_towers(&format!("{name}_{end}"), towers)))
+}
+
+#[test]
+fn switching_studies_during_a_run_leaves_the_other_studys_results() {
+    let [a, b] = two_studies("switched");
+    for how in [Switch::RepointLink, Switch::RenameFolders] {
+        let (run, in_a, in_b) = switch(how, &a, &b, a.mid_sweeps()[0]);
+        let ending = run.finish();
+        assert!(files(&in_b) == b.earlier, "{how:?} changed the other study");
+        assert_eq!(ending.as_ref(), Ok(&a.summer.csv));
+        assert!(files(&in_a) == a.summer.files);
+    }
+}
+
+#[test]
+fn a_second_run_in_the_other_study_keeps_its_own_rasters() {
+    let [a, b] = two_studies("second_run");
+    for how in [Switch::RepointLink, Switch::RenameFolders] {
+        let (first, in_a, in_b) = switch(how, &a, &b, a.mid_sweeps()[1]);
+        let second = Run::start(&in_b, 172).skip(b.mid_sweeps()[0]);
+        assert_eq!(first.finish().as_ref(), Ok(&a.summer.csv));
+        assert!(rasters_are_from(&files(&in_b), &b.earlier), "{how:?} left unfinished rasters");
+        assert_eq!(second.finish().as_ref(), Ok(&b.summer.csv));
+        assert!(files(&in_a) == a.summer.files && files(&in_b) == b.summer.files);
+    }
+}
+
+fn delete_lock(folder: &Path) {
+    fs::remove_file(folder.join("shadow_job.lock")).unwrap();
+}
+
+#[test]
+fn runs_still_take_turns_if_the_lock_file_is_deleted() {
+    let study = Study::of(three_towers("lock_deleted", &[1, 2, 3]));
+    let (winter, folder) = (Undisturbed::run(&study.reset(), 355), study.reset());
+
+    let first = Run::start(&folder, 172).skip(study.mid_sweeps()[1]);
+    delete_lock(&folder);
+    let second = Run::start(&folder, 355).skip(winter.calls.len() / 2);
+
+    assert_eq!(first.finish(), Ok(study.summer.csv));
+    assert!(rasters_are_from(&files(&folder), &study.summer.files), "the first run left unfinished rasters");
+    assert_eq!(second.finish(), Ok(winter.csv));
+    assert!(files(&folder) == winter.files);
+}
