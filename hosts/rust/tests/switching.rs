@@ -83,3 +83,55 @@ fn runs_still_take_turns_if_the_lock_file_is_deleted() {
     assert_eq!(second.finish(), Ok(winter.csv));
     assert!(files(&folder) == winter.files);
 }
+
+#[test]
+fn at_whichever_step_studies_are_switched_a_run_touches_only_its_own() {
+    let (a, b) = (Study::small("each_step_a", 9000), Study::small("each_step_b", 300));
+    let draft = |folder: &Path| folder.join("lost.u32.partial");
+    for step in 1..a.summer.calls.len() {
+        for how in [Switch::RepointLink, Switch::RenameFolders] {
+            // A run that fails has to clear up in the right folder too.
+            for is_failing in [false, true] {
+                let (run, in_a, in_b) = switch(how, &a, &b, step);
+                fs::write(draft(&in_b), "another run's").unwrap();
+                let other = files(&in_b);
+
+                let ending = run.finish_with(|call| is_failing && call == "sync");
+                assert!(files(&in_b) == other, "{how:?} at step {step} changed the other study");
+                if is_failing && step <= *a.summer.steps_to("sync").last().unwrap() {
+                    assert!(ending.is_err() && files(&in_a) == a.earlier, "{how:?} at step {step}");
+                } else {
+                    assert_eq!(ending.as_ref(), Ok(&a.summer.csv), "{how:?} at step {step}");
+                    assert!(files(&in_a) == a.summer.files, "{how:?} at step {step}");
+                }
+            }
+        }
+    }
+}
+
+#[test]
+fn however_two_runs_interleave_without_the_lock_file_the_rasters_are_always_one_runs() {
+    let study = Study::small("interleaved", 9000);
+    let (summer, winter) = (&study.summer, &Undisturbed::run(&study.reset(), 355));
+    for step in 0..summer.calls.len() {
+        // After the deletion, the second run takes this many steps for each of the first's.
+        for pace in [1, 4, winter.calls.len()] {
+            let folder = study.reset();
+            let mut first = Run::start(&folder, 172).skip(step);
+            delete_lock(&folder);
+            let mut second = Run::start(&folder, 355);
+
+            while !first.call.is_empty() || !second.call.is_empty() {
+                second = second.skip(pace);
+                first = first.skip(1);
+                let now = files(&folder);
+                let is_whole =
+                    [&study.earlier, &summer.files, &winter.files].map(|run| rasters_are_from(&now, run));
+                assert!(is_whole.contains(&true), "step {step} at pace {pace} left no run's rasters");
+            }
+
+            assert_eq!([first.finish(), second.finish()], [summer, winter].map(|run| Ok(run.csv.clone())));
+            assert!([&summer.files, &winter.files].contains(&&files(&folder)), "step {step} at pace {pace}");
+        }
+    }
+}
