@@ -33,6 +33,7 @@ None.
 15. Within a park, a larger share never has a smaller `percent`.
 16. A run of the job that succeeds gives the whole figures of one map and one day, in its CSV and its
     rasters.
+17. No run touches the results of any folder but the one that it began in.
 
 ## Other rules
 - Where new shadows overlap, each minute is charged to the proposal whose shadow stands highest over
@@ -58,8 +59,8 @@ None.
 - Heights are within 500 km of zero, so that they fit the 32-bit loops. There's no value for "no data".
 - One sweep's suns add up to at most a leap year of minutes.
 - The sample job takes a sun for every 15 minutes of solar time, from sunrise to sunset.
-- Runs of the job in one folder take turns, by locking shadow_job.lock, which stays there. Each prints
-  its own CSV, and the rasters are those of the last to finish.
+- Runs of the job in one folder take turns, by locking the folder itself and shadow_job.lock, which
+  stays there. Each prints its own CSV, and the rasters are those of the last to finish.
 - A run's map is the one that's there when it starts, even if it then waits its turn. Touching an input
   counts as writing to it, and so does saving the same cells again.
 - The job replaces its three rasters only once it has swept the whole map, so it needs disk space for

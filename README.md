@@ -98,7 +98,11 @@ The job's arguments are a folder, the map's width in cells, a cell's side in mil
 and the day of the year. It reads existing.i32, proposed.i32, proposals.u32 and parks.u32, and writes
 before.u32, after.u32 and lost.u32 beside them. All are raw little-endian numbers, row by row from the
 northwest corner. A run that fails partway leaves the last results, and runs in one folder take turns.
-The job needs Rust 1.89 or later.
+The job needs Rust 1.89 or later, and a system that can lock a folder, such as Linux.
+
+**A run finishes in the folder that it began in,** even if that's renamed or a link to it is repointed,
+and it touches no other. Runs on one machine take turns even if shadow_job.lock is deleted. If several
+machines share the folder, leave that file alone, since it's all that keeps their runs apart.
 
 **If an input is written to or cut short during a run,** the run fails and names that file. To save a
 scheme without stopping a run, rename a new file over the input, and the run finishes with the map that

@@ -1,9 +1,9 @@
 //! The map that a run reads. It's too large to copy, so the run reads it from the files that it opened, and
 //! fails if one of them is written to. Otherwise its figures could be of a map that never existed.
-use crate::raster::{cells, named, Raster};
+use crate::folder::{Folder, Place};
+use crate::raster::{cells, Raster};
 use std::hash::{DefaultHasher, Hash, Hasher};
 use std::io::{self, ErrorKind};
-use std::path::{Path, PathBuf};
 use std::time::SystemTime;
 use stet_shadows::Row;
 
@@ -14,8 +14,8 @@ pub struct Inputs {
 }
 
 impl Inputs {
-    pub fn open(folder: &Path, width: u32) -> io::Result<Inputs> {
-        let open = |name| Input::open(folder.join(name), width);
+    pub fn open(folder: &Folder, width: u32) -> io::Result<Inputs> {
+        let open = |name| Input::open(folder.place(name), width);
         let layers =
             [open("existing.i32")?, open("proposed.i32")?, open("proposals.u32")?, open("parks.u32")?];
         let rows = layers[0].raster.rows;
@@ -70,7 +70,7 @@ impl Inputs {
 
 /// Not every write changes a file's time, so each pass also has to have the first one's checksum.
 struct Input {
-    path: PathBuf,
+    place: Place,
     raster: Raster,
     first_stamp: (u64, SystemTime),
     first_checksum: Option<u64>,
@@ -84,9 +84,9 @@ struct Pass {
 }
 
 impl Input {
-    fn open(path: PathBuf, width: u32) -> io::Result<Input> {
-        let raster = Raster::open(&path, width)?;
-        Ok(Input { first_stamp: raster.stamp()?, first_checksum: None, pass: Pass::default(), path, raster })
+    fn open(place: Place, width: u32) -> io::Result<Input> {
+        let raster = Raster::open(&place, width)?;
+        Ok(Input { first_stamp: raster.stamp()?, first_checksum: None, pass: Pass::default(), place, raster })
     }
 
     fn read(&mut self, y: u64) -> io::Result<Vec<u8>> {
@@ -108,7 +108,7 @@ impl Input {
     }
 
     fn written_to(&self) -> io::Error {
-        named(&self.path, io::Error::other("was written to during the run"))
+        self.place.named(io::Error::other("was written to during the run"))
     }
 }
 

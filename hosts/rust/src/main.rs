@@ -1,10 +1,12 @@
 //! Streams a city's rasters through the library for one day, and prints what each park loses as CSV.
 //! With `--effects`, it prints what each proposal does to each park instead.
+mod folder;
 mod inputs;
 mod outputs;
 mod raster;
 mod solar;
 
+use folder::Folder;
 use inputs::Inputs;
 use outputs::Outputs;
 use solar::Edge;
@@ -75,8 +77,9 @@ fn run(args: &[String]) -> Result<()> {
     let latitude = number("LATITUDE", latitude, -90.0..=90.0)?;
     let day = number("DAY_OF_YEAR", day, 1..=366)?;
 
-    let mut inputs = Inputs::open(Path::new(folder), width)?;
-    let mut outputs = Outputs::create(Path::new(folder), width, inputs.rows)?;
+    let folder = Folder::enter(Path::new(folder))?;
+    let mut inputs = Inputs::open(&folder, width)?;
+    let mut outputs = Outputs::create(&folder, width, inputs.rows)?;
     let mut totals = BTreeMap::<u32, Totals>::new();
 
     // A summer sun shines from both sides in one day. Each side gets a sweep, and their minutes add up.

@@ -1,28 +1,30 @@
 //! The rasters that a run writes. They're drafts until the run is complete, so that no part of one is taken
 //! for a result. Runs in the same folder take turns, or they'd add to each other's cells.
-use crate::raster::{named, Raster};
+use crate::folder::{Folder, Place};
+use crate::raster::Raster;
 use std::fs::{self, File, OpenOptions};
 use std::io::{self, ErrorKind};
-use std::path::{Path, PathBuf};
 use stet_shadows::Light;
 
 const NAMES: [&str; 3] = ["before.u32", "after.u32", "lost.u32"];
 
 pub struct Outputs {
-    paths: [PathBuf; 3],
+    results: [Place; 3],
+    draft_places: [Place; 3],
     drafts: Vec<Raster>,
-    /// The folder is this run's until the file is closed.
-    _lock: File,
+    /// The folder is this run's until these are closed.
+    _locks: [File; 2],
 }
 
 impl Outputs {
     /// Waits for any other run in the folder, and then starts each draft at zero.
-    pub fn create(folder: &Path, width: u32, rows: u64) -> io::Result<Outputs> {
-        let _lock = lock(&folder.join("shadow_job.lock"))?;
-        let mut outputs = Outputs { paths: NAMES.map(|name| folder.join(name)), drafts: Vec::new(), _lock };
-        for path in &outputs.paths {
-            remove(&draft_of(path))?; // A run that was killed leaves its drafts.
-            outputs.drafts.push(Raster::create(&draft_of(path), width, rows)?);
+    pub fn create(folder: &Folder, width: u32, rows: u64) -> io::Result<Outputs> {
+        let places = |ending| NAMES.map(|name| folder.place(&format!("{name}{ending}")));
+        let (results, draft_places) = (places(""), places(".partial"));
+        let mut outputs = Outputs { results, draft_places, drafts: Vec::new(), _locks: lock(folder)? };
+        for place in &outputs.draft_places {
+            remove(place)?; // A run that was killed leaves its drafts.
+            outputs.drafts.push(Raster::create(place, width, rows)?);
         }
 
         Ok(outputs)
@@ -41,36 +43,40 @@ impl Outputs {
     /// Puts the drafts, which have to be synced, in place of the last results, and lets the next run begin.
     pub fn publish(self) -> io::Result<()> {
         // All the old rasters go first, so that a kill can't leave some from each run.
-        self.paths.iter().try_for_each(|path| remove(path))?;
-        self.paths
-            .iter()
-            .try_for_each(|path| fs::rename(draft_of(path), path).map_err(|error| named(path, error)))
+        self.results.iter().try_for_each(remove)?;
+        let mut moves = self.draft_places.iter().zip(&self.results);
+        moves.try_for_each(|(draft, result)| fs::rename(draft, result).map_err(|error| result.named(error)))
     }
 }
 
 impl Drop for Outputs {
     /// Clears up after a run that failed. That run has an error to report already.
     fn drop(&mut self) {
-        for path in &self.paths {
-            let _ = remove(&draft_of(path));
+        for place in &self.draft_places {
+            let _ = remove(place);
         }
     }
 }
 
-fn draft_of(path: &Path) -> PathBuf {
-    path.with_extension("u32.partial")
-}
-
 /// Removes a file, if it's there.
-fn remove(path: &Path) -> io::Result<()> {
-    match fs::remove_file(path) {
-        Err(error) if error.kind() != ErrorKind::NotFound => Err(named(path, error)),
+fn remove(place: &Place) -> io::Result<()> {
+    match fs::remove_file(place) {
+        Err(error) if error.kind() != ErrorKind::NotFound => Err(place.named(error)),
         _ => Ok(()),
     }
 }
 
-/// The file is never removed, since a run that's waiting for it would then lock one that no other can see.
-fn lock(path: &Path) -> io::Result<File> {
-    let file = OpenOptions::new().append(true).create(true).open(path);
-    file.and_then(|file| file.lock().map(|()| file)).map_err(|error| named(path, error))
+/// Locks the folder itself, since anyone may delete a lock file, and then the lock file, since a folder's lock
+/// doesn't reach other machines. The job never removes that file, or a run that's waiting for it would lock
+/// one that no other can see.
+fn lock(folder: &Folder) -> io::Result<[File; 2]> {
+    let lock = |name, options: &OpenOptions| {
+        let place = folder.place(name);
+        options.open(&place).and_then(|file| file.lock().map(|()| file)).map_err(|error| place.named(error))
+    };
+
+    Ok([
+        lock(".", File::options().read(true))?,
+        lock("shadow_job.lock", File::options().append(true).create(true))?,
+    ])
 }

@@ -1,7 +1,8 @@
 //! A file of little-endian 32-bit numbers, read or written a row at a time.
+use crate::folder::Place;
 use std::fs::{File, OpenOptions};
 use std::io::{self, Read, Seek, SeekFrom, Write};
-use std::{path::Path, time::SystemTime};
+use std::time::SystemTime;
 
 pub struct Raster {
     file: File,
@@ -10,20 +11,20 @@ pub struct Raster {
 }
 
 impl Raster {
-    pub fn open(path: &Path, width: u32) -> io::Result<Raster> {
-        let file = File::open(path).map_err(|error| named(path, error))?;
+    pub fn open(place: &Place, width: u32) -> io::Result<Raster> {
+        let file = File::open(place).map_err(|error| place.named(error))?;
         let (size, row_bytes) = (file.metadata()?.len(), 4 * u64::from(width));
         if size == 0 || size % row_bytes != 0 {
-            return Err(named(path, io::Error::other(format!("doesn't hold whole rows of {width} cells"))));
+            return Err(place.named(io::Error::other(format!("doesn't hold whole rows of {width} cells"))));
         }
 
         Ok(Raster { file, row_bytes, rows: size / row_bytes })
     }
 
     /// Makes a raster of zeros. It fails rather than overwrite a file.
-    pub fn create(path: &Path, width: u32, rows: u64) -> io::Result<Raster> {
-        let file = OpenOptions::new().read(true).write(true).create_new(true).open(path);
-        let (file, row_bytes) = (file.map_err(|error| named(path, error))?, 4 * u64::from(width));
+    pub fn create(place: &Place, width: u32, rows: u64) -> io::Result<Raster> {
+        let file = OpenOptions::new().read(true).write(true).create_new(true).open(place);
+        let (file, row_bytes) = (file.map_err(|error| place.named(error))?, 4 * u64::from(width));
         file.set_len(rows * row_bytes)?;
         Ok(Raster { file, row_bytes, rows })
     }
@@ -58,8 +59,4 @@ impl Raster {
 
 pub fn cells<T>(row: &[u8], decode: impl Fn([u8; 4]) -> T) -> Vec<T> {
     row.chunks_exact(4).map(|cell| decode([cell[0], cell[1], cell[2], cell[3]])).collect()
-}
-
-pub fn named(path: &Path, error: io::Error) -> io::Error {
-    io::Error::new(error.kind(), format!("{}: {error}", path.display()))
 }
