@@ -34,6 +34,8 @@ None.
 16. A run of the job that succeeds gives the whole figures of one map and one day, in its CSV and its
     rasters.
 17. No run touches the results of any folder but the one that it began in.
+18. A run that fails leaves the last results. But if only its CSV can't be written, its rasters stay, and
+    if the last results can't be put back, they're kept under other names. Its error says so in each case.
 
 ## Other rules
 - Where new shadows overlap, each minute is charged to the proposal whose shadow stands highest over
@@ -64,6 +66,8 @@ None.
 - A run's map is the one that's there when it starts, even if it then waits its turn. Touching an input
   counts as writing to it, and so does saving the same cells again.
 - The job replaces its three rasters only once it has swept the whole map, so it needs disk space for
-  both sets. A link in a raster's place is replaced, and not written through.
+  both sets. A link in a raster's place is replaced, and not written through. A folder there fails the run.
 - A run that's killed may leave `.partial` files, which the next run removes. If it's killed just as
   it replaces the rasters, some may be missing, but those that are there are whole and from one run.
+  The old ones that it had set aside are then kept, as `.partial` files, until all three are in place again.
+- A run whose rasters are in place succeeds even if it can't remove the old ones. The next run tries again.

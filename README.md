@@ -97,8 +97,14 @@ figures as CSV, in cell-minutes. From that folder:
 The job's arguments are a folder, the map's width in cells, a cell's side in millimeters, the latitude
 and the day of the year. It reads existing.i32, proposed.i32, proposals.u32 and parks.u32, and writes
 before.u32, after.u32 and lost.u32 beside them. All are raw little-endian numbers, row by row from the
-northwest corner. A run that fails partway leaves the last results, and runs in one folder take turns.
-The job needs Rust 1.89 or later, and a system that can lock a folder, such as Linux.
+northwest corner. The job needs Rust 1.89 or later, and a system that can lock a folder, such as Linux.
+
+**A run that fails exits with 1, and leaves the last results,** with two exceptions:
+- If only the CSV can't be written, the new rasters stay, and the error says so.
+- While it replaces the rasters, the job sets the old ones aside under names like before.u32.old1.partial.
+  If it then fails and can't put them back either, the error says where they are, and names any new
+  raster that it couldn't remove. To get them back, rename them. Later runs keep them until all three
+  rasters are in place again.
 
 **A run finishes in the folder that it began in,** even if that's renamed or a link to it is repointed,
 and it touches no other. Runs on one machine take turns even if shadow_job.lock is deleted. If several

@@ -29,6 +29,11 @@ impl Place {
     pub fn named(&self, error: io::Error) -> io::Error {
         named(&self.shown, error)
     }
+
+    /// Returns the path that leads here now, for a user who has to find the file.
+    pub fn now(&self) -> PathBuf {
+        env::current_dir().map_or_else(|_| self.shown.clone(), |folder| folder.join(&self.name))
+    }
 }
 
 impl AsRef<Path> for Place {

@@ -56,7 +56,8 @@ fn main() -> ExitCode {
     match run(&std::env::args().skip(1).collect::<Vec<_>>()) {
         Ok(()) => ExitCode::SUCCESS,
         Err(error) => {
-            eprintln!("{error}");
+            // eprintln! would panic if this can't be written either.
+            let _ = writeln!(io::stderr(), "{error}");
             ExitCode::FAILURE
         }
     }
@@ -106,11 +107,10 @@ fn run(args: &[String]) -> Result<()> {
 
     // This comes first, so that neither the rasters nor the next run wait for whoever reads the CSV.
     outputs.publish()?;
-    if has_effects {
-        Ok(print_effects(&totals)?)
-    } else {
-        print(&totals)
-    }
+    let printed = if has_effects { print_effects(&totals) } else { print(&totals) };
+    printed.map_err(|error| {
+        format!("the rasters were replaced, but the CSV couldn't be written: {error}").into()
+    })
 }
 
 /// Pushes every row from one edge, and adds what comes back to the drafts and the totals.
@@ -169,7 +169,7 @@ fn print(totals: &BTreeMap<u32, Totals>) -> Result<()> {
     Ok(())
 }
 
-fn print_effects(totals: &BTreeMap<u32, Totals>) -> io::Result<()> {
+fn print_effects(totals: &BTreeMap<u32, Totals>) -> Result<()> {
     let mut out = io::stdout().lock();
     writeln!(out, "park,proposal,park_before,park_lost,share,alone,spared")?;
     for (park, Totals { before, lost, effects, .. }) in totals {
