@@ -78,6 +78,22 @@ fn an_equinox_shadow_at_45_degrees_reaches_as_far_north_as_the_tower_is_high() {
 }
 
 #[test]
+fn a_park_at_the_tip_of_an_equinox_shadow_loses_what_it_would_under_the_real_sun() {
+    let folder = map("shadow_tip", 300, 210, |x, y| match (x, y) {
+        (125..=174, 0..=49) => [0, 0, 0, 1],
+        (130..=169, 170..=209) => [0, 100_000, 1, 0],
+        _ => [0; 4],
+    });
+
+    for (day, losses) in [(266, 14_000..=18_000), (80, 11_000..=12_000)] {
+        let csv = run(&folder, &format!("300 1000 51.5 {day}")).unwrap();
+        let figures: Vec<_> = csv.lines().nth(1).unwrap().split(',').collect();
+        assert_eq!(figures[3], "1800000");
+        assert!(losses.contains(&figures[5].parse().unwrap()), "day {day} loses {}", figures[5]);
+    }
+}
+
+#[test]
 fn a_tower_that_covers_a_park_takes_all_its_sunlight() {
     let is_park = |x, y| (20..80).contains(&x) && (20..80).contains(&y);
     let folder = map("built_over", 100, 100, |x, y| if is_park(x, y) { [0, 60_000, 7, 1] } else { [0; 4] });
