@@ -34,3 +34,57 @@ fn the_declination_is_the_almanacs() {
         }
     }
 }
+
+/// The real declination at noon in Greenwich, by another way than the job's. The sun's longitude is a multiple
+/// of 90° at each equinox and solstice, and a polynomial through their times gives it in between.
+fn real_declination(day: u32) -> f64 {
+    // The day of 2027, hour and minute, from the equinox of September 2026 to the solstice of June 2028.
+    let seasons = [
+        (-99, 0, 5),
+        (-10, 20, 50),
+        (79, 20, 25),
+        (172, 14, 11),
+        (266, 6, 2),
+        (356, 2, 42),
+        (445, 2, 17),
+        (537, 20, 2),
+    ];
+    let times = seasons.map(|(day, hour, minute)| f64::from(day) + f64::from(60 * hour + minute) / 1440.0);
+    let noon = f64::from(day) + 0.5;
+    let weight = |i: usize| -> f64 {
+        (0..8).filter(|&j| j != i).map(|j| (noon - times[j]) / (times[i] - times[j])).product()
+    };
+
+    let longitude: f64 = (0..8).map(|i| weight(i) * (90.0 * i as f64 - 180.0)).sum();
+    (23.436_f64.to_radians().sin() * longitude.to_radians().sin()).asin().to_degrees()
+}
+
+#[test]
+fn on_every_day_and_at_every_latitude_each_quarter_hour_of_daylight_has_the_real_sun() {
+    for day in 1..=366 {
+        let real = real_declination(day);
+        for (latitude, cell_mm) in
+            [(-90.0, 1000), (-33.9, 1_000_000), (0.0, 1), (51.5, 1000), (70.0, 250), (90.0, 1000)]
+        {
+            let (sky, case) = (sky(latitude, day, cell_mm), format!("day {day} at latitude {latitude}"));
+
+            // The rule allows 0.05°, and the polynomial may be 0.02° out.
+            for (declination, _) in &sky {
+                assert!((declination - real).abs() <= 0.03, "{case} has {declination:.2}, and not {real:.2}");
+            }
+
+            // The middle of each quarter hour has one sun if the real one is up, and none if it's down.
+            let (latitude, real) = (latitude.to_radians(), real.to_radians());
+            for hour_angle in (0..96).map(|quarter| (f64::from(quarter) - 47.5) * 3.75) {
+                let count = sky.iter().filter(|sun| (sun.1 - hour_angle).abs() < 0.001).count();
+                let up =
+                    latitude.sin() * real.sin() + latitude.cos() * real.cos() * hour_angle.to_radians().cos();
+                let is_on_horizon = up.asin().to_degrees().abs() < 0.03;
+                assert!(
+                    count == usize::from(up > 0.0) || is_on_horizon && count <= 1,
+                    "{case}, at {hour_angle}°"
+                );
+            }
+        }
+    }
+}
