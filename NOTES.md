@@ -36,6 +36,8 @@ None.
 17. No run touches the results of any folder but the one that it began in.
 18. A run that fails leaves the last results. But if only its CSV can't be written, its rasters stay, and
     if the last results can't be put back, they're kept under other names. Its error says so in each case.
+19. All day, the job's sun has a declination within 0.05° of the real one at noon in Greenwich on that day
+    of 2027. Day 366 is the day after 365.
 
 ## Other rules
 - Where new shadows overlap, each minute is charged to the proposal whose shadow stands highest over

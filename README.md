@@ -99,6 +99,12 @@ and the day of the year. It reads existing.i32, proposed.i32, proposals.u32 and 
 before.u32, after.u32 and lost.u32 beside them. All are raw little-endian numbers, row by row from the
 northwest corner. The job needs Rust 1.89 or later, and a system that can lock a folder, such as Linux.
 
+**The sun.** The job is given no year or longitude, so it takes one rule: all day, the sun's declination is
+within 0.05° of the real one at noon in Greenwich on that day of 2027. Day 366 is the day after 365.
+There's a sun for every 15 minutes. Suns this far apart can miss a small park that's far from a tower, or
+double its loss. On day 355 in London, a park of 10 by 10 m that's 490 m north of a slim 150 m tower should
+lose about 785. The job says 0, and 1,500 if the park is 13 m to the east.
+
 **A run that fails exits with 1, and leaves the last results,** with two exceptions:
 - If only the CSV can't be written, the new rasters stay, and the error says so.
 - While it replaces the rasters, the job sets the old ones aside under names like before.u32.old1.partial.
@@ -125,7 +131,7 @@ with a checksum from the start. So these writes can't be noticed:
 The CSV has a line for each park:
 
     park,cells,changed_cells,before,after,lost,gained,shares,percents
-    1,6000,0,4320000,3008055,1311945,0,1=578040 2=484860 3=249045,1=44 2=37 3=19
+    1,6000,0,4320000,3012120,1307880,0,1=573690 2=479940 3=254250,1=44 2=37 3=19
 
 `shares` and `percents` list the same proposals, and are empty if nothing is lost. The percentages are
 of the whole day's loss, with both sweeps added.

@@ -1,4 +1,4 @@
-//! Where the sun is during a day. It ignores refraction, and is good to about a degree.
+//! Where the sun is during a day. It ignores refraction, and keeps one declination all day.
 use stet_shadows::Sun;
 
 const MINUTES_PER_SUN: u32 = 15;
@@ -16,8 +16,7 @@ pub enum Edge {
 /// Returns the suns of one day that shine from an edge's side, for a map whose columns run from west to east.
 pub fn suns(latitude_degrees: f64, day_of_year: u32, cell_mm: u32, edge: Edge) -> Vec<Sun> {
     let latitude = latitude_degrees.to_radians();
-    let season = (360.0 * f64::from(284 + day_of_year) / 365.0).to_radians();
-    let declination = 23.44_f64.to_radians() * season.sin();
+    let declination = declination(day_of_year);
 
     let mut suns = Vec::new();
     for start in (0..24 * 60).step_by(MINUTES_PER_SUN as usize) {
@@ -36,6 +35,17 @@ pub fn suns(latitude_degrees: f64, day_of_year: u32, cell_mm: u32, edge: Edge) -
     }
 
     suns
+}
+
+/// Returns the sun's declination in radians, at noon in Greenwich on a day of 2027. Day 366 is the day after 365.
+/// This is the Astronomical Almanac's short formula, which is good to 0.01°.
+fn declination(day_of_year: u32) -> f64 {
+    let days = f64::from(9861 + day_of_year); // Since noon on 1 January 2000.
+    let mean_longitude = 280.460 + 0.985_647_4 * days;
+    let mean_anomaly = (357.528 + 0.985_600_3 * days).to_radians();
+    let longitude = mean_longitude + 1.915 * mean_anomaly.sin() + 0.020 * (2.0 * mean_anomaly).sin();
+    let tilt = 23.439 - 0.000_000_4 * days;
+    (tilt.to_radians().sin() * longitude.to_radians().sin()).asin()
 }
 
 #[cfg(test)]

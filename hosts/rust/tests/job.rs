@@ -117,9 +117,9 @@ fn a_tower_that_covers_a_park_takes_all_its_sunlight() {
 fn each_share_has_its_percentage_of_the_whole_days_loss() {
     // Day 172 takes both sweeps.
     for (proposed, day, line) in [
-        (&[1, 2, 3][..], 80, "1,6000,0,4320000,3008055,1311945,0,1=578040 2=484860 3=249045,1=44 2=37 3=19"),
+        (&[1, 2, 3][..], 80, "1,6000,0,4320000,3012120,1307880,0,1=573690 2=479940 3=254250,1=44 2=37 3=19"),
         (&[], 80, "1,6000,0,4320000,4320000,0,0,,"),
-        (&[1, 3], 172, "1,6000,0,5940000,4989675,950325,0,1=243300 3=707025,1=26 3=74"),
+        (&[1, 3], 172, "1,6000,0,5940000,4989585,950415,0,1=243360 3=707055,1=26 3=74"),
     ] {
         assert_eq!(
             run(&three_towers("percents", proposed), &format!("300 1000 51.5 {day}")).unwrap(),
@@ -162,14 +162,14 @@ fn effects(folder: &Path, args: &str) -> Vec<String> {
 fn refusing_the_tall_tower_spares_little_of_its_share() {
     let folder = three_towers("three_towers", &[1, 2, 3]);
     let equinox = [
-        "1,1,4320000,1311945,578040,578040,63780",
-        "1,2,4320000,1311945,484860,999120,484860",
-        "1,3,4320000,1311945,249045,249045,249045",
+        "1,1,4320000,1307880,573690,573690,63900",
+        "1,2,4320000,1307880,479940,989730,479940",
+        "1,3,4320000,1307880,254250,254250,254250",
     ];
     let both_sweeps = [
-        "1,1,5940000,1126815,243300,243300,116790",
-        "1,2,5940000,1126815,176490,303000,176490",
-        "1,3,5940000,1126815,707025,707025,707025",
+        "1,1,5940000,1127085,243360,243360,116760",
+        "1,2,5940000,1127085,176670,303270,176670",
+        "1,3,5940000,1127085,707055,707055,707055",
     ];
 
     let rasters = || ["before.u32", "after.u32", "lost.u32"].map(|name| cells(&folder, name));
