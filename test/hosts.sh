@@ -50,3 +50,8 @@ awk -F , '
   NR > 1 && !(0 <= $7 && $7 <= $5 && $5 <= $6) { print "wrong: " $0; is_wrong = 1 }
   END { exit is_wrong }
 ' "$city/effects.csv"
+
+# The sample city can be written to a folder whose name isn't UTF-8.
+latin="$city/$(printf 'Z\374rich')"
+cargo run --offline --quiet --release --example sample_city "$latin" 20000 1
+head -c 80000 "$city/existing.i32" | cmp - "$latin/existing.i32"

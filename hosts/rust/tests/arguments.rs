@@ -1,0 +1,44 @@
+//! Gives the job arguments that aren't UTF-8.
+mod common;
+
+use common::{files, folder_of, three_towers};
+use std::os::unix::ffi::OsStrExt;
+use std::{ffi::OsStr, process::Command};
+
+/// Returns the job's exit code, its CSV and its error.
+fn run(args: &[&[u8]]) -> (Option<i32>, String, String) {
+    let mut job = Command::new(env!("CARGO_BIN_EXE_shadow_job"));
+    job.current_dir(env!("CARGO_TARGET_TMPDIR")).args(args.iter().map(|arg| OsStr::from_bytes(arg)));
+    let output = job.output().unwrap();
+    let text = |bytes| String::from_utf8(bytes).unwrap();
+    (output.status.code(), text(output.stdout), text(output.stderr))
+}
+
+#[test]
+fn a_folder_whose_name_is_in_latin_1_is_like_any_other() {
+    let plain = three_towers("Zurich", &[1, 2, 3]);
+    let latin = folder_of(OsStr::from_bytes(b"Z\xfcrich"), &files(&plain));
+    let ending = run(&[b"Z\xfcrich", b"300", b"1000", b"51.5", b"80"]);
+    assert_eq!(ending.0, Some(0), "{}", ending.2);
+    assert_eq!(ending, run(&[b"Zurich", b"300", b"1000", b"51.5", b"80"]));
+    assert!(files(&latin) == files(&plain));
+}
+
+#[test]
+fn any_other_argument_that_isnt_utf_8_gets_a_plain_error() {
+    let folder = three_towers("not_utf_8", &[1, 2, 3]);
+    let earlier = files(&folder);
+    for (position, error) in [
+        (0, "\u{fffd}: No such file or directory (os error 2)\n"),
+        (1, "WIDTH has to be from 1 to 4294967295\n"),
+        (2, "CELL_MM has to be from 1 to 1000000\n"),
+        (3, "LATITUDE has to be from -90 to 90\n"),
+        (4, "DAY_OF_YEAR has to be from 1 to 366\n"),
+        (5, "usage: shadow_job FOLDER WIDTH CELL_MM LATITUDE DAY_OF_YEAR [--effects]\n"),
+    ] {
+        let mut args: [&[u8]; 6] = [b"not_utf_8", b"300", b"1000", b"51.5", b"80", b"--effects"];
+        args[position] = b"\xfc";
+        assert_eq!(run(&args), (Some(1), String::new(), error.into()));
+        assert!(files(&folder) == earlier);
+    }
+}
