@@ -65,6 +65,7 @@ None.
 - The sample job takes a sun for every 15 minutes of solar time, from sunrise to sunset.
 - Runs of the job in one folder take turns, by locking the folder itself and shadow_job.lock, which
   stays there. Each prints its own CSV, and the rasters are those of the last to finish.
+- The job's folder may have any name, even one that isn't UTF-8.
 - A run's map is the one that's there when it starts, even if it then waits its turn. Touching an input
   counts as writing to it, and so does saving the same cells again.
 - The job replaces its three rasters only once it has swept the whole map, so it needs disk space for

@@ -31,9 +31,9 @@ fn cell(x: u32, y: u32, width: u32) -> [u32; 4] {
 }
 
 fn main() -> Result<(), Box<dyn Error>> {
-    let args: Vec<_> = std::env::args().skip(1).collect();
+    let args: Vec<_> = std::env::args_os().skip(1).collect();
     let [folder, width, rows] = &args[..] else { return Err("usage: sample_city FOLDER WIDTH ROWS".into()) };
-    let (width, rows) = (width.parse()?, rows.parse()?);
+    let (width, rows) = (width.to_string_lossy().parse()?, rows.to_string_lossy().parse()?);
 
     fs::create_dir_all(folder)?;
     for (layer, name) in ["existing.i32", "proposed.i32", "proposals.u32", "parks.u32"].iter().enumerate() {

@@ -11,6 +11,7 @@ use inputs::Inputs;
 use outputs::Outputs;
 use solar::Edge;
 use std::collections::BTreeMap;
+use std::ffi::{OsStr, OsString};
 use std::io::{self, Write};
 use std::{error::Error, fmt::Display, ops::RangeInclusive, path::Path, process::ExitCode, str::FromStr};
 use stet_shadows::{percents_of, Mapper, Park, Report};
@@ -53,7 +54,7 @@ impl Totals {
 }
 
 fn main() -> ExitCode {
-    match run(&std::env::args().skip(1).collect::<Vec<_>>()) {
+    match run(&std::env::args_os().skip(1).collect::<Vec<_>>()) {
         Ok(()) => ExitCode::SUCCESS,
         Err(error) => {
             // eprintln! would panic if this can't be written either.
@@ -63,7 +64,7 @@ fn main() -> ExitCode {
     }
 }
 
-fn run(args: &[String]) -> Result<()> {
+fn run(args: &[OsString]) -> Result<()> {
     let (args, has_effects) = match args.split_last() {
         Some((last, others)) if last == "--effects" => (others, true),
         _ => (args, false),
@@ -135,8 +136,12 @@ fn sweep(
     Ok(mapper.finish()?)
 }
 
-fn number<T: FromStr + PartialOrd + Display>(name: &str, text: &str, range: RangeInclusive<T>) -> Result<T> {
-    let value = text.parse().ok().filter(|value| range.contains(value));
+fn number<T: FromStr + PartialOrd + Display>(
+    name: &str,
+    text: &OsStr,
+    range: RangeInclusive<T>,
+) -> Result<T> {
+    let value = text.to_str().and_then(|text| text.parse().ok()).filter(|value| range.contains(value));
     value.ok_or_else(|| format!("{name} has to be from {} to {}", range.start(), range.end()).into())
 }
 
