@@ -31,7 +31,7 @@ Build the crate, and add `stet_shadows = { path = "…/dist/rust" }` to your dep
   the shadow.
 - **Shadows are about half a cell short,** since heights are compared at the middle of each cell. So use
   cells that are small beside the buildings. With 1 m cells on a London day in March, the loss behind a
-  3 m building came out 14% too low, and behind a 30 m one, 1%. With 5 m cells, those were 59% and 6%.
+  3 m building came out 13% too low, and behind a 30 m one, 1%. With 5 m cells, those were 62% and 6%.
 - **A ray can pass between two cells that touch only at a corner,** so draw diagonal walls at least two
   cells thick. Behind one that's a single cell thick, a London day's loss came out about a fifth too
   low, and a 45° sun's loss was half of what it should be.
@@ -99,12 +99,29 @@ and the day of the year. It reads existing.i32, proposed.i32, proposals.u32 and 
 before.u32, after.u32 and lost.u32 beside them. All are raw little-endian numbers, row by row from the
 northwest corner. The job needs Rust 1.89 or later, and a system that can lock a folder, such as Linux.
 
-**The sun.** The job is given no year or longitude, so it takes one rule: all day, the sun's declination is
+The CSV has a line for each park:
+
+    park,cells,changed_cells,before,after,lost,gained,shares,percents
+    1,6000,0,4320000,3012120,1307880,0,1=573690 2=479940 3=254250,1=44 2=37 3=19
+
+`shares` and `percents` list the same proposals, and are empty if nothing is lost. The percentages are
+of the whole day's loss, with both sweeps added.
+
+With `--effects` as its last argument, it writes the same rasters, and prints this CSV instead:
+
+    park,proposal,park_before,park_lost,share,alone,spared
+
+There's a line for each park and proposal, in that order, unless its last three figures are all 0 for
+the whole day. `park_before` and `park_lost` are the park's own, for working out percentages.
+
+### Its sun
+The job is given no year or longitude, so it takes one rule: all day, the sun's declination is
 within 0.05° of the real one at noon in Greenwich on that day of 2027. Day 366 is the day after 365.
 There's a sun for every 15 minutes. Suns this far apart can miss a small park that's far from a tower, or
 double its loss. On day 355 in London, a park of 10 by 10 m that's 490 m north of a slim 150 m tower should
 lose about 785. The job says 0, and 1,500 if the park is 13 m to the east.
 
+### When something goes wrong
 **A run that fails exits with 1, and leaves the last results,** with two exceptions:
 - If only the CSV can't be written, the new rasters stay, and the error says so.
 - While it replaces the rasters, the job sets the old ones aside under names like before.u32.old1.partial.
@@ -128,23 +145,10 @@ with a checksum from the start. So these writes can't be noticed:
 - One that's part of a save that's under way as the run begins, if it writes nothing more that the job
   can notice. The job takes the four files as it first finds them, so finish saving before you start it.
 
-The CSV has a line for each park:
-
-    park,cells,changed_cells,before,after,lost,gained,shares,percents
-    1,6000,0,4320000,3012120,1307880,0,1=573690 2=479940 3=254250,1=44 2=37 3=19
-
-`shares` and `percents` list the same proposals, and are empty if nothing is lost. The percentages are
-of the whole day's loss, with both sweeps added.
-
-With `--effects` as its last argument, it writes the same rasters, and prints this CSV instead:
-
-    park,proposal,park_before,park_lost,share,alone,spared
-
-There's a line for each park and proposal, in that order, unless its last three figures are all 0 for
-the whole day. `park_before` and `park_lost` are the park's own, for working out percentages.
-
-A map of 20,000 by 20,000 cells (6.4 GB of input) under 48 suns took 60 s on four cores, and 23 MB of
-memory. The library keeps 12 to 17 bytes for each column and sun, and an account for each park.
+### Time and memory
+A map of 20,000 by 20,000 cells (6.4 GB of input) under 48 suns took 67 s on four cores, and 24 MB of
+memory. About 5 s of that goes on checking that the inputs don't change. The library keeps 12 to 17 bytes
+for each column and sun, and an account for each park.
 
 On the sample city, the job takes about three times as long with effects, and up to five times when the
 machine is busy. These runs were on four cores, on day 80 at latitude 51.5:
@@ -215,8 +219,10 @@ time or of running out of memory. The speed and memory above were measured by ha
 - That if nothing is lowered, building more never makes a park's loss smaller.
 - That a ray forgets a proposal once its shadow ends, so that memory doesn't grow with the rows.
 - The compiled crate, and all the Rust code, including where the sun is, adding up two sweeps, which
-  shares the job takes its percentages from, and what's left in the folder when runs overlap, fail or
-  are killed.
+  shares the job takes its percentages from, and all that's under "When something goes wrong". On a small
+  map, tests stop the job at each call that opens, reads, writes, locks, renames or removes a file. There
+  they change an input, switch the folder, start another run, fail the call or kill the job. They need
+  Linux and a C compiler. Power cuts and folders that several machines share aren't tested.
 
 The tests compare with models that look from each cell toward each sun:
 
