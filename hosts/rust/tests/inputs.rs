@@ -5,7 +5,7 @@ use common::stepped::{Ending, Run, Study};
 use common::{files, three_towers, Files, INPUTS};
 use std::fs::{self, File};
 use std::os::unix::fs::{FileExt, PermissionsExt};
-use std::path::Path;
+use std::{path::Path, time::UNIX_EPOCH};
 
 /// Returns an input's cells with its rows upside down and mirrored, and its first cell changed.
 fn other_cells(path: &Path) -> Vec<u8> {
@@ -33,7 +33,10 @@ fn rename_over(path: &Path) {
 
 /// Runs day 172, and changes an input at one step. Returns how it ended, and the folder with that input put back.
 fn disturb(study: &Study, step: usize, name: &str, change: fn(&Path)) -> (Ending, Files) {
+    // The map was saved long ago, so that a new write changes its time however coarse the clock is.
     let folder = study.reset();
+    open(&folder.join(name)).set_modified(UNIX_EPOCH).unwrap();
+
     let run = Run::start(&folder, 172).skip(step);
     change(&folder.join(name));
     let ending = run.finish();
