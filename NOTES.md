@@ -5,38 +5,35 @@ None.
 
 ## Rules that must always hold
 1. A cell gets a sun's minutes exactly when no cell on its ray to that sun is in the way, however
-   many rows back that is, and it isn't built over (rule 8). Its ray stays within a cell and a
+   many rows back that is, and it isn't built over (rule 7). Its ray stays within a cell and a
    millimeter of the true line.
-2. Raising a building never adds sunlight to an unchanged cell.
+2. Raising a building never adds sunlight to an unchanged cell. If nothing is lowered, no park gains
+   any, whether or not it's built on.
 3. Ground already in shade is never counted as a new loss.
-4. Each park's figures are the sums over its cells, and its attributed losses add up exactly to its
-   total, with overlapping shadows counted once.
+4. Each park is reported once, with its last row. Its figures are the sums over all its cells, and its
+   shares add up exactly to its loss, with overlapping shadows counted once.
 5. A proposal is never charged for a loss that it had no part in. A report's shares list each
    proposal that's charged once, and no other.
-6. Each park is reported once, with its last row, and none of its cells is left out of any figure.
-7. A row that's refused changes nothing, and a valid row is never refused.
-8. A cell is built over if it's in a park or a street, and its proposed height is above its existing
+6. A row that's refused changes nothing, and a valid row is never refused.
+7. A cell is built over if it's in a park or a street, and its proposed height is above its existing
    one. It has no sunlight afterwards. It loses all that it has today, and no more, to its own
    proposal, even in minutes when another's shadow would have covered it too.
-9. If nothing is lowered, no park gains any sunlight, whether or not it's built on.
-10. Each proposal's `alone` and `spared` are exactly what separate runs would give. `alone` is the
-    park's `lost` with every other proposal left out, and `spared` is its `lost` minus that with only
-    this one left out. A proposal that's left out keeps all its cells at their existing heights.
-11. A report's effects list each proposal whose `share`, `alone` or `spared` isn't 0, once, in the
-    order of their numbers, and no other. A sweep that doesn't ask for effects lists none.
-12. If nothing is lowered, or just none of the park's own cells, `spared` is at least 0 and at most
-    the share, and the share is at most `alone`.
-13. Asking for effects changes no cell's minutes, no other figure or share of a report, and nothing
-    about which rows are refused.
-14. A share's `percent` is a whole number from 0 to 100, less than one point from its exact percentage
-    of the park's `lost`. If a park loses anything, its percentages add up to exactly 100.
-15. Within a park, a larger share never has a smaller `percent`.
-16. A run of the job that succeeds gives the whole figures of one map and one day, in its CSV and its
+8. Each proposal's `alone` and `spared` are exactly what separate runs would give. `alone` is the
+   park's `lost` with every other proposal left out, and `spared` is its `lost` minus that with only
+   this one left out. A proposal that's left out keeps all its cells at their existing heights.
+9. A sweep with effects lists each proposal whose `share`, `alone` or `spared` isn't 0, once, in the
+   order of their numbers, and no other. A sweep without them lists none, and differs in nothing else.
+10. If none of a park's own cells is lowered, `spared` is at least 0 and at most the share, and the
+    share is at most `alone`.
+11. A share's `percent` is a whole number from 0 to 100, less than one point from its exact percentage
+    of the park's `lost`. If a park loses anything, its percentages add up to exactly 100, and a larger
+    share never has a smaller one.
+12. A run of the job that succeeds gives the whole figures of one map and one day, in its CSV and its
     rasters.
-17. No run touches the results of any folder but the one that it began in.
-18. A run that fails leaves the last results. But if only its CSV can't be written, its rasters stay, and
+13. No run touches the results of any folder but the one that it began in.
+14. A run that fails leaves the last results. But if only its CSV can't be written, its rasters stay, and
     if the last results can't be put back, they're kept under other names. Its error says so in each case.
-19. All day, the job's sun has a declination within 0.05° of the real one at noon in Greenwich on that day
+15. All day, the job's sun has a declination within 0.05° of the real one at noon in Greenwich on that day
     of 2027. Day 366 is the day after 365.
 
 ## Other rules
