@@ -1,26 +1,17 @@
 //! Gives the job arguments that aren't UTF-8.
 mod common;
 
+use common::job::run;
 use common::{files, folder_of, three_towers};
+use std::ffi::OsStr;
 use std::os::unix::ffi::OsStrExt;
-use std::{ffi::OsStr, process::Command};
-
-/// Returns the job's exit code, its CSV and its error.
-fn run(args: &[&[u8]]) -> (Option<i32>, String, String) {
-    let mut job = Command::new(env!("CARGO_BIN_EXE_shadow_job"));
-    job.current_dir(env!("CARGO_TARGET_TMPDIR")).args(args.iter().map(|arg| OsStr::from_bytes(arg)));
-    let output = job.output().unwrap();
-    let text = |bytes| String::from_utf8(bytes).unwrap();
-    (output.status.code(), text(output.stdout), text(output.stderr))
-}
 
 #[test]
 fn a_folder_whose_name_is_in_latin_1_is_like_any_other() {
     let plain = three_towers("Zurich", &[1, 2, 3]);
-    let latin = folder_of(OsStr::from_bytes(b"Z\xfcrich"), &files(&plain));
-    let ending = run(&[b"Z\xfcrich", b"300", b"1000", b"51.5", b"80"]);
-    assert_eq!(ending.0, Some(0), "{}", ending.2);
-    assert_eq!(ending, run(&[b"Zurich", b"300", b"1000", b"51.5", b"80"]));
+    let name = OsStr::from_bytes(b"Z\xfcrich");
+    let latin = folder_of(name, &files(&plain));
+    assert_eq!(run(name, "300 1000 51.5 80").unwrap(), run("Zurich", "300 1000 51.5 80").unwrap());
     assert!(files(&latin) == files(&plain));
 }
 
@@ -38,7 +29,7 @@ fn any_other_argument_that_isnt_utf_8_gets_a_plain_error() {
     ] {
         let mut args: [&[u8]; 6] = [b"not_utf_8", b"300", b"1000", b"51.5", b"80", b"--effects"];
         args[position] = b"\xfc";
-        assert_eq!(run(&args), (Some(1), String::new(), error.into()));
+        assert_eq!(run(OsStr::from_bytes(args[0]), args[1..].join(&b' ')).unwrap_err(), error);
         assert!(files(&folder) == earlier);
     }
 }

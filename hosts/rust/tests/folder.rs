@@ -1,9 +1,10 @@
 //! Checks what runs of the built job leave in their folder.
 mod common;
 
+use common::job::{self, finish, in_london};
 use common::{files, OUTPUTS};
 use std::path::{Path, PathBuf};
-use std::process::{Child, Command, Stdio};
+use std::process::Child;
 use std::{fs, thread, time::Instant};
 
 const WIDTH: usize = 500;
@@ -15,7 +16,7 @@ const WINTER: u32 = 355;
 
 /// What a run prints, and the bytes of each of its rasters.
 struct Study {
-    csv: Vec<u8>,
+    csv: String,
     rasters: [Option<Vec<u8>>; 3],
 }
 
@@ -26,16 +27,7 @@ fn map(name: &str) -> PathBuf {
 }
 
 fn start(folder: &Path, day: u32) -> Child {
-    let mut job = Command::new(env!("CARGO_BIN_EXE_shadow_job"));
-    job.arg(folder).args([&WIDTH.to_string(), "1000", "51.5", &day.to_string()]);
-    job.stdout(Stdio::piped()).stderr(Stdio::piped()).spawn().unwrap()
-}
-
-/// Waits for a run that has to succeed, and returns its CSV.
-fn finish(job: Child) -> Vec<u8> {
-    let output = job.wait_with_output().unwrap();
-    assert!(output.status.success(), "{}", String::from_utf8_lossy(&output.stderr));
-    output.stdout
+    job::command(folder, in_london(WIDTH, day)).spawn().unwrap()
 }
 
 fn rasters(folder: &Path) -> [Option<Vec<u8>>; 3] {
@@ -44,7 +36,7 @@ fn rasters(folder: &Path) -> [Option<Vec<u8>>; 3] {
 
 /// Runs the job by itself.
 fn study(folder: &Path, day: u32) -> Study {
-    let study = Study { csv: finish(start(folder, day)), rasters: rasters(folder) };
+    let study = Study { csv: finish(start(folder, day)).unwrap(), rasters: rasters(folder) };
     assert!(study.rasters.iter().all(Option::is_some));
     study
 }
@@ -55,7 +47,7 @@ fn two_days_that_are_run_at_once_arent_added_together() {
     let (summer, winter) = (study(&folder, SUMMER), study(&folder, WINTER));
 
     let jobs = [start(&folder, SUMMER), start(&folder, WINTER)];
-    assert_eq!(jobs.map(finish), [summer.csv, winter.csv]);
+    assert_eq!(jobs.map(finish), [Ok(summer.csv), Ok(winter.csv)]);
     assert!([summer.rasters, winter.rasters].contains(&rasters(&folder)), "the rasters are neither day's");
 }
 
@@ -74,7 +66,7 @@ fn however_runs_overlap_each_prints_its_own_figures_and_the_rasters_are_one_runs
             start(&folder, days[pick])
         });
 
-        assert_eq!(jobs.map(finish), picks.map(|pick| alone[pick].csv.clone()));
+        assert_eq!(jobs.map(finish), picks.map(|pick| Ok(alone[pick].csv.clone())));
         let left = rasters(&folder);
         assert!(picks.iter().any(|&pick| alone[pick].rasters == left), "case {case} left no run's rasters");
     }
@@ -93,8 +85,8 @@ fn a_refused_map_leaves_the_last_results() {
     let earlier = study(&folder, SUMMER);
 
     set_cell(&folder, "proposed.i32", WIDTH * ROWS / 2, 5000);
-    let output = start(&folder, SUMMER).wait_with_output().unwrap();
-    assert_eq!(output.stderr, b"row 200: column 0 changes height, but has no proposal\n");
+    let error = finish(start(&folder, SUMMER)).unwrap_err();
+    assert_eq!(error, "row 200: column 0 changes height, but has no proposal\n");
     assert!(rasters(&folder) == earlier.rasters, "the last results are gone");
 }
 
@@ -112,7 +104,7 @@ fn wherever_a_map_is_refused_the_folder_stays_as_it_was() {
 
                 set_cell(&folder, "proposed.i32", cell, height);
                 let earlier = files(&folder);
-                assert_eq!(start(&folder, SUMMER).wait().unwrap().code(), Some(1));
+                finish(start(&folder, SUMMER)).unwrap_err();
                 assert!(files(&folder) == earlier, "{height} in cell {cell} changed the folder");
             }
         }

@@ -1,7 +1,8 @@
 //! Changes a run's inputs while it's reading them.
 mod common;
 
-use common::stepped::{Ending, Run, Study};
+use common::job::Ending;
+use common::stepped::{Run, Study};
 use common::{files, three_towers, Files, INPUTS};
 use std::fs::{self, File};
 use std::os::unix::fs::{FileExt, PermissionsExt};

@@ -1,9 +1,10 @@
 //! Runs the built job on small maps.
 mod common;
 
+use common::job::run;
 use common::{map, three_towers};
+use std::fs;
 use std::path::{Path, PathBuf};
-use std::{fs, process::Command};
 
 const SIDE: usize = 41;
 
@@ -16,17 +17,6 @@ fn tower_map(name: &str) -> PathBuf {
     })
 }
 
-fn run(folder: &Path, args: &str) -> Result<String, String> {
-    let output =
-        Command::new(env!("CARGO_BIN_EXE_shadow_job")).arg(folder).args(args.split(' ')).output().unwrap();
-    let text = |bytes| String::from_utf8(bytes).unwrap();
-    if output.status.success() {
-        Ok(text(output.stdout))
-    } else {
-        Err(text(output.stderr))
-    }
-}
-
 fn cells(folder: &Path, name: &str) -> Vec<u32> {
     let bytes = fs::read(folder.join(name)).unwrap();
     bytes.chunks(4).map(|cell| u32::from_le_bytes(cell.try_into().unwrap())).collect()
@@ -35,7 +25,7 @@ fn cells(folder: &Path, name: &str) -> Vec<u32> {
 /// Runs the job, checks its CSV against its rasters, and returns the losses of the two parks.
 fn losses(name: &str, latitude_and_day: &str, daylight: u32) -> (u32, u32) {
     let folder = tower_map(name);
-    let csv = run(&folder, &format!("41 1000 {latitude_and_day}")).unwrap();
+    let csv = run(&folder, format!("41 1000 {latitude_and_day}")).unwrap();
     assert!(cells(&folder, "before.u32").iter().all(|&minutes| minutes == daylight));
 
     let lost = cells(&folder, "lost.u32");
@@ -86,7 +76,7 @@ fn a_park_at_the_tip_of_an_equinox_shadow_loses_what_it_would_under_the_real_sun
     });
 
     for (day, losses) in [(266, 14_000..=18_000), (80, 11_000..=12_000)] {
-        let csv = run(&folder, &format!("300 1000 51.5 {day}")).unwrap();
+        let csv = run(&folder, format!("300 1000 51.5 {day}")).unwrap();
         let figures: Vec<_> = csv.lines().nth(1).unwrap().split(',').collect();
         assert_eq!(figures[3], "1800000");
         assert!(losses.contains(&figures[5].parse().unwrap()), "day {day} loses {}", figures[5]);
@@ -103,7 +93,7 @@ fn a_tower_that_covers_a_park_takes_all_its_sunlight() {
         (80, 720, "1,3600,3600,2592000,0,2592000,0,7=2592000,7=100"),
         (172, 990, "1,3600,3600,3564000,0,3564000,0,7=3564000,7=100"),
     ] {
-        let csv = run(&folder, &format!("100 1000 51.5 {day}")).unwrap();
+        let csv = run(&folder, format!("100 1000 51.5 {day}")).unwrap();
         assert_eq!(csv.lines().skip(1).collect::<Vec<_>>(), [line]);
 
         let rasters = ["before.u32", "after.u32", "lost.u32"].map(|name| cells(&folder, name));
@@ -122,7 +112,7 @@ fn each_share_has_its_percentage_of_the_whole_days_loss() {
         (&[1, 3], 172, "1,6000,0,5940000,4989585,950415,0,1=243360 3=707055,1=26 3=74"),
     ] {
         assert_eq!(
-            run(&three_towers("percents", proposed), &format!("300 1000 51.5 {day}")).unwrap(),
+            run(three_towers("percents", proposed), format!("300 1000 51.5 {day}")).unwrap(),
             format!("park,cells,changed_cells,before,after,lost,gained,shares,percents\n{line}\n")
         );
     }
@@ -153,7 +143,7 @@ fn bad_input_is_explained() {
 
 /// Runs the job with effects, and returns the lines under the heading.
 fn effects(folder: &Path, args: &str) -> Vec<String> {
-    let csv = run(folder, &format!("{args} --effects")).unwrap();
+    let csv = run(folder, format!("{args} --effects")).unwrap();
     assert_eq!(csv.lines().next(), Some("park,proposal,park_before,park_lost,share,alone,spared"));
     csv.lines().skip(1).map(String::from).collect()
 }

@@ -1,13 +1,15 @@
 //! Sets what the built job writes beside a slow, plain model, which holds the whole map and looks
 //! from a cell toward each sun. This covers what proofs can't: the compiled library's vector loops
 //! and threads, the crossing from Rust, and the job's own adding up of its two sweeps.
+mod common;
 #[path = "../src/solar.rs"]
 mod solar;
 
+use common::job::run;
 use solar::Edge;
 use std::collections::{BTreeMap, BTreeSet};
 use std::path::{Path, PathBuf};
-use std::{env, fs, process::Command};
+use std::{env, fs};
 use stet_shadows::Sun;
 
 /// London at midsummer has 66 suns, on both sides of the map.
@@ -212,19 +214,15 @@ fn draw_city(folder: &Path, width: usize, depth: usize, mut seed: u64) {
     }
 }
 
-/// Runs the job, and returns its CSV.
-fn run(folder: &Path, width: usize, options: &[&str]) -> String {
-    let args = [width.to_string(), "1000".into(), LATITUDE.to_string(), DAY.to_string()];
-    let mut job = Command::new(env!("CARGO_BIN_EXE_shadow_job"));
-    let output = job.arg(folder).args(args).args(options).output().unwrap();
-    assert!(output.status.success());
-    String::from_utf8(output.stdout).unwrap()
+/// Returns the job's arguments for the model's place and day.
+fn args(width: usize) -> String {
+    format!("{width} 1000 {LATITUDE} {DAY}")
 }
 
 fn check_drawn_city(name: &str, width: usize, depth: usize, seed: u64) {
     let folder = PathBuf::from(env!("CARGO_TARGET_TMPDIR")).join(name);
     draw_city(&folder, width, depth, seed);
-    let csv = run(&folder, width, &[]);
+    let csv = run(&folder, args(width)).unwrap();
 
     let city = City::read(&folder, width);
     city.check_rasters(&folder, 0..width * depth);
@@ -263,7 +261,7 @@ fn a_drawn_citys_effects_are_those_of_separate_runs() {
 
     write(&folder, "proposed.i32", &city.proposed);
     write(&folder, "proposals.u32", &city.proposals);
-    let csv = run(&folder, width, &["--effects"]);
+    let csv = run(&folder, args(width) + " --effects").unwrap();
     city.check_rasters(&folder, 0..city.existing.len());
 
     // Each park's `lost`, in the order of their numbers.
@@ -273,7 +271,7 @@ fn a_drawn_citys_effects_are_those_of_separate_runs() {
         let proposed: Vec<_> = (0..city.existing.len()).map(|cell| heights(cell)[cell]).collect();
         write(&folder, "proposed.i32", &proposed);
         let lost = |line: &str| line.split(',').nth(5).unwrap().parse().unwrap();
-        run(&folder, width, &[]).lines().skip(1).map(lost).collect()
+        run(&folder, args(width)).unwrap().lines().skip(1).map(lost).collect()
     };
 
     let runs: Vec<_> = BTreeSet::from_iter(&city.proposals)

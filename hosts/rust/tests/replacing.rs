@@ -1,11 +1,11 @@
 //! Checks what's left of the last results when a run fails or is killed, above all as it replaces them.
 mod common;
 
-use common::stepped::{Ending, Run, Study, Undisturbed};
+use common::job::{self, finish, Ending};
+use common::stepped::{Run, Study, Undisturbed};
 use common::{files, rasters_are_from, three_towers, Files, OUTPUTS};
 use std::fs::{self, File};
 use std::path::{Path, PathBuf};
-use std::process::Command;
 
 #[test]
 fn at_whichever_step_a_run_is_killed_the_rasters_are_one_runs_and_the_next_run_clears_up() {
@@ -53,15 +53,11 @@ fn a_rename_that_fails_for_lack_of_space_leaves_all_three_rasters() {
 fn if_only_the_csv_cant_be_written_the_new_rasters_stay_and_the_error_says_so() {
     let study = Study::of(three_towers("full_device", &[1, 2, 3]));
     let full = || File::options().write(true).open("/dev/full").unwrap();
-    for options in [&[][..], &["--effects"]] {
+    for args in ["300 1000 51.5 172", "300 1000 51.5 172 --effects"] {
         let folder = study.reset();
-        let mut job = Command::new(env!("CARGO_BIN_EXE_shadow_job"));
-        job.arg(&folder).args(["300", "1000", "51.5", "172"]).args(options).stdout(full());
-
-        let output = job.output().unwrap();
-        assert_eq!(output.status.code(), Some(1));
+        let mut job = job::command(&folder, args);
         assert_eq!(
-            String::from_utf8(output.stderr).unwrap(),
+            finish(job.stdout(full()).spawn().unwrap()).unwrap_err(),
             "the rasters were replaced, but the CSV couldn't be written: No space left on device (os error 28)\n"
         );
         assert!(files(&folder) == study.summer.files);

@@ -1,5 +1,6 @@
 //! What the tests of the built job share.
 #![allow(dead_code)] // Each file of tests uses only some of it.
+pub mod job;
 pub mod stepped;
 
 use std::collections::BTreeMap;

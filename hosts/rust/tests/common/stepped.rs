@@ -1,10 +1,11 @@
 //! Runs the built job one step at a time, where a step is a call that touches a file. So a test can change
 //! the folder, start another run or fail a call at an exact point, and can try every point in turn.
+use super::job::{self, in_london, Ending};
 use super::{files, folder_of, map, Files};
 use std::io::{BufRead, BufReader, Write};
 use std::os::{fd::OwnedFd, unix::net::UnixStream};
 use std::path::{Path, PathBuf};
-use std::process::{self, Child, Command, Stdio};
+use std::process::{self, Child, Command};
 use std::{fs, sync::LazyLock};
 
 /// Every map that's stepped through is as wide as the three towers.
@@ -21,9 +22,6 @@ static HOOKS: LazyLock<PathBuf> = LazyLock::new(|| {
     hooks
 });
 
-/// A run's CSV if it exits with 0, or its error if it exits with 1 and prints no CSV.
-pub type Ending = Result<String, String>;
-
 pub struct Run {
     job: Child,
     socket: BufReader<UnixStream>,
@@ -34,13 +32,9 @@ pub struct Run {
 impl Run {
     pub fn start(folder: &Path, day: u32) -> Run {
         let (ours, theirs) = UnixStream::pair().unwrap();
-        let job = Command::new(env!("CARGO_BIN_EXE_shadow_job"))
-            .arg(folder)
-            .args([&WIDTH.to_string(), "1000", "51.5", &day.to_string()])
+        let job = job::command(folder, in_london(WIDTH, day))
             .env("LD_PRELOAD", &*HOOKS)
             .stdin(OwnedFd::from(theirs))
-            .stdout(Stdio::piped())
-            .stderr(Stdio::piped())
             .spawn()
             .unwrap();
 
@@ -80,13 +74,7 @@ impl Run {
             assert_ne!(self.call, "wait", "another run has to finish first");
         }
 
-        let output = self.job.wait_with_output().unwrap();
-        let [csv, error] = [output.stdout, output.stderr].map(|bytes| String::from_utf8(bytes).unwrap());
-        match output.status.code() {
-            Some(0) if error.is_empty() => Ok(csv),
-            Some(1) if csv.is_empty() => Err(error),
-            _ => panic!("{}, after {csv:?} and {error:?}", output.status),
-        }
+        job::finish(self.job)
     }
 
     pub fn finish(self) -> Ending {
