@@ -2,7 +2,7 @@
 mod common;
 
 use common::job::{self, finish, in_london};
-use common::{files, OUTPUTS};
+use common::{files, map, rasters, rasters_are_from, read_cells, write_cells, Files, OUTPUTS};
 use std::path::{Path, PathBuf};
 use std::process::Child;
 use std::{fs, thread, time::Instant};
@@ -15,36 +15,31 @@ const SUMMER: u32 = 172;
 const WINTER: u32 = 355;
 
 /// What a run prints, and the bytes of each of its rasters.
-struct Study {
+struct Results {
     csv: String,
-    rasters: [Option<Vec<u8>>; 3],
+    rasters: Files,
 }
 
 /// Makes a new folder with a park full of proposed towers. It's large enough for a run to take a while.
-fn map(name: &str) -> PathBuf {
+fn park_of_towers(name: &str) -> PathBuf {
     let (tower, lawn) = ([0, 9000, 7, 0], [0, 0, 0, 1]);
-    common::map(name, WIDTH, ROWS, |x, y| if (y * WIDTH + x).is_multiple_of(97) { tower } else { lawn })
+    map(name, WIDTH, ROWS, |x, y| if (y * WIDTH + x).is_multiple_of(97) { tower } else { lawn })
 }
 
 fn start(folder: &Path, day: u32) -> Child {
     job::command(folder, in_london(WIDTH, day)).spawn().unwrap()
 }
 
-fn rasters(folder: &Path) -> [Option<Vec<u8>>; 3] {
-    OUTPUTS.map(|name| fs::read(folder.join(name)).ok())
-}
-
-/// Runs the job by itself.
-fn study(folder: &Path, day: u32) -> Study {
-    let study = Study { csv: finish(start(folder, day)).unwrap(), rasters: rasters(folder) };
-    assert!(study.rasters.iter().all(Option::is_some));
-    study
+fn run_alone(folder: &Path, day: u32) -> Results {
+    let results = Results { csv: finish(start(folder, day)).unwrap(), rasters: rasters(folder) };
+    assert_eq!(results.rasters.len(), OUTPUTS.len());
+    results
 }
 
 #[test]
 fn two_days_that_are_run_at_once_arent_added_together() {
-    let folder = map("two_at_once");
-    let (summer, winter) = (study(&folder, SUMMER), study(&folder, WINTER));
+    let folder = park_of_towers("two_at_once");
+    let (summer, winter) = (run_alone(&folder, SUMMER), run_alone(&folder, WINTER));
 
     let jobs = [start(&folder, SUMMER), start(&folder, WINTER)];
     assert_eq!(jobs.map(finish), [Ok(summer.csv), Ok(winter.csv)]);
@@ -53,9 +48,9 @@ fn two_days_that_are_run_at_once_arent_added_together() {
 
 #[test]
 fn however_runs_overlap_each_prints_its_own_figures_and_the_rasters_are_one_runs() {
-    let (folder, days) = (map("overlaps"), [SUMMER, WINTER, 80]);
+    let (folder, days) = (park_of_towers("overlaps"), [SUMMER, WINTER, 80]);
     let clock = Instant::now();
-    let alone = days.map(|day| study(&folder, day));
+    let alone = days.map(|day| run_alone(&folder, day));
     let one_run = clock.elapsed() / 3;
 
     // Every list of three days, with repeats. The runs start from none to four fifths of a run apart.
@@ -74,15 +69,15 @@ fn however_runs_overlap_each_prints_its_own_figures_and_the_rasters_are_one_runs
 
 /// Changes one cell of an input.
 fn set_cell(folder: &Path, name: &str, cell: usize, value: i32) {
-    let mut bytes = fs::read(folder.join(name)).unwrap();
-    bytes[4 * cell..][..4].copy_from_slice(&value.to_le_bytes());
-    fs::write(folder.join(name), bytes).unwrap();
+    let mut cells = read_cells(folder, name);
+    cells[cell] = value;
+    write_cells(folder, name, &cells);
 }
 
 #[test]
 fn a_refused_map_leaves_the_last_results() {
-    let folder = map("refused");
-    let earlier = study(&folder, SUMMER);
+    let folder = park_of_towers("refused");
+    let earlier = run_alone(&folder, SUMMER);
 
     set_cell(&folder, "proposed.i32", WIDTH * ROWS / 2, 5000);
     let error = finish(start(&folder, SUMMER)).unwrap_err();
@@ -96,8 +91,8 @@ fn wherever_a_map_is_refused_the_folder_stays_as_it_was() {
     for height in [5000, i32::MIN] {
         for cell in [1, WIDTH * ROWS / 3, WIDTH * ROWS - 1] {
             for has_results in [false, true] {
-                let folder = map("refused_anywhere");
-                study(&folder, WINTER);
+                let folder = park_of_towers("refused_anywhere");
+                run_alone(&folder, WINTER);
                 if !has_results {
                     OUTPUTS.iter().for_each(|name| fs::remove_file(folder.join(name)).unwrap());
                 }
@@ -113,11 +108,11 @@ fn wherever_a_map_is_refused_the_folder_stays_as_it_was() {
 
 #[test]
 fn whenever_a_run_is_killed_the_rasters_are_whole_and_one_runs() {
-    let folder = map("killed");
+    let folder = park_of_towers("killed");
     let clock = Instant::now();
-    let summer = study(&folder, SUMMER);
+    let summer = run_alone(&folder, SUMMER);
     let one_run = clock.elapsed();
-    let (winter, clean) = (study(&folder, WINTER), files(&folder));
+    let (winter, clean) = (run_alone(&folder, WINTER), files(&folder));
 
     for twentieths in 0..=22 {
         let mut job = start(&folder, SUMMER);
@@ -127,12 +122,12 @@ fn whenever_a_run_is_killed_the_rasters_are_whole_and_one_runs() {
 
         // Three files can't be replaced at once. So some may be missing, if all the new ones are ready.
         let (left, all) = (rasters(&folder), files(&folder));
-        let is_from = |study: &Study| left.iter().zip(&study.rasters).all(|(a, b)| a.is_none() || a == b);
-        let is_ready = summer.rasters.iter().flatten().all(|new| all.values().any(|file| file == new));
-        assert!(is_from(&winter) || is_from(&summer), "a kill at {twentieths}/20 left no run's rasters");
+        let is_one_runs = [&winter, &summer].iter().any(|run| rasters_are_from(&left, &run.rasters));
+        let is_ready = summer.rasters.values().all(|new| all.values().any(|file| file == new));
+        assert!(is_one_runs, "a kill at {twentieths}/20 left no run's rasters");
         assert!(left == winter.rasters || is_ready, "a kill at {twentieths}/20 lost the last results");
 
-        study(&folder, WINTER);
+        run_alone(&folder, WINTER);
         assert!(files(&folder) == clean, "the next run didn't clear up after a kill at {twentieths}/20");
     }
 }
@@ -140,14 +135,14 @@ fn whenever_a_run_is_killed_the_rasters_are_whole_and_one_runs() {
 #[test]
 fn a_run_changes_no_file_that_its_rasters_are_linked_to() {
     // As in a study that was copied by `cp -al`, to try another day without copying the map.
-    let (original, copy) = (map("original"), map("linked_copy"));
-    let summer = study(&original, SUMMER);
-    study(&original, WINTER);
+    let (original, copy) = (park_of_towers("original"), park_of_towers("linked_copy"));
+    let summer = run_alone(&original, SUMMER);
+    run_alone(&original, WINTER);
     let earlier = files(&original);
     for name in OUTPUTS {
         fs::hard_link(original.join(name), copy.join(name)).unwrap();
     }
 
-    assert!(study(&copy, SUMMER).rasters == summer.rasters);
+    assert!(run_alone(&copy, SUMMER).rasters == summer.rasters);
     assert!(files(&original) == earlier, "the original study changed");
 }

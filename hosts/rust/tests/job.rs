@@ -2,7 +2,7 @@
 mod common;
 
 use common::job::run;
-use common::{map, three_towers};
+use common::{map, rasters, read_cells, three_towers, OUTPUTS};
 use std::fs;
 use std::path::{Path, PathBuf};
 
@@ -17,22 +17,17 @@ fn tower_map(name: &str) -> PathBuf {
     })
 }
 
-fn cells(folder: &Path, name: &str) -> Vec<u32> {
-    let bytes = fs::read(folder.join(name)).unwrap();
-    bytes.chunks(4).map(|cell| u32::from_le_bytes(cell.try_into().unwrap())).collect()
-}
-
 /// Runs the job, checks its CSV against its rasters, and returns the losses of the two parks.
-fn losses(name: &str, latitude_and_day: &str, daylight: u32) -> (u32, u32) {
+fn losses(name: &str, latitude_and_day: &str, daylight: i32) -> (i32, i32) {
     let folder = tower_map(name);
     let csv = run(&folder, format!("41 1000 {latitude_and_day}")).unwrap();
-    assert!(cells(&folder, "before.u32").iter().all(|&minutes| minutes == daylight));
+    assert!(read_cells(&folder, "before.u32").iter().all(|&minutes| minutes == daylight));
 
-    let lost = cells(&folder, "lost.u32");
+    let lost = read_cells(&folder, "lost.u32");
     let after: Vec<_> = lost.iter().map(|lost| daylight - lost).collect();
-    assert_eq!(cells(&folder, "after.u32"), after);
+    assert_eq!(read_cells(&folder, "after.u32"), after);
 
-    let (north, south): (u32, u32) = (lost[..19 * SIDE].iter().sum(), lost[22 * SIDE..].iter().sum());
+    let (north, south): (i32, i32) = (lost[..19 * SIDE].iter().sum(), lost[22 * SIDE..].iter().sum());
     let line = |park, lost| {
         let shares = if lost > 0 { format!("7={lost},7=100") } else { String::from(",") };
         format!("{park},779,0,{},{},{lost},0,{shares}", 779 * daylight, 779 * daylight - lost)
@@ -62,7 +57,7 @@ fn a_polar_night_has_nothing_to_lose() {
 fn an_equinox_shadow_at_45_degrees_reaches_as_far_north_as_the_tower_is_high() {
     let folder = tower_map("equinox");
     run(&folder, "41 950 45 81").unwrap();
-    let lost = cells(&folder, "lost.u32");
+    let lost = read_cells(&folder, "lost.u32");
     let rows_north = (0..19).filter(|y| lost[y * SIDE + 20] > 0).count();
     assert_eq!(rows_north, 10); // 10 m is 10.5 cells.
 }
@@ -96,7 +91,7 @@ fn a_tower_that_covers_a_park_takes_all_its_sunlight() {
         let csv = run(&folder, format!("100 1000 51.5 {day}")).unwrap();
         assert_eq!(csv.lines().skip(1).collect::<Vec<_>>(), [line]);
 
-        let rasters = ["before.u32", "after.u32", "lost.u32"].map(|name| cells(&folder, name));
+        let rasters = OUTPUTS.map(|name| read_cells(&folder, name));
         for cell in (0..100 * 100).filter(|cell| is_park(cell % 100, cell / 100)) {
             assert_eq!(rasters.each_ref().map(|raster| raster[cell]), [daylight, 0, daylight]);
         }
@@ -162,12 +157,11 @@ fn refusing_the_tall_tower_spares_little_of_its_share() {
         "1,3,5940000,1127085,707055,707055,707055",
     ];
 
-    let rasters = || ["before.u32", "after.u32", "lost.u32"].map(|name| cells(&folder, name));
     for (args, lines) in [("300 1000 51.5 80", equinox), ("300 1000 51.5 172", both_sweeps)] {
         assert_eq!(effects(&folder, args), lines);
-        let with_effects = rasters();
+        let with_effects = rasters(&folder);
         run(&folder, args).unwrap();
-        assert!(rasters() == with_effects);
+        assert!(rasters(&folder) == with_effects);
     }
 }
 

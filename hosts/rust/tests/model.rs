@@ -6,6 +6,7 @@ mod common;
 mod solar;
 
 use common::job::run;
+use common::{map, read_cells, write_cells, INPUTS, OUTPUTS};
 use solar::Edge;
 use std::collections::{BTreeMap, BTreeSet};
 use std::path::{Path, PathBuf};
@@ -41,20 +42,9 @@ struct Figures {
     shares: BTreeMap<i32, i64>,
 }
 
-fn read(folder: &Path, name: &str) -> Vec<i32> {
-    let bytes = fs::read(folder.join(name)).unwrap();
-    bytes.chunks(4).map(|cell| i32::from_le_bytes(cell.try_into().unwrap())).collect()
-}
-
-fn write(folder: &Path, name: &str, cells: &[i32]) {
-    fs::write(folder.join(name), cells.iter().flat_map(|cell| cell.to_le_bytes()).collect::<Vec<_>>())
-        .unwrap();
-}
-
 impl City {
     fn read(folder: &Path, width: usize) -> City {
-        let [existing, proposed, proposals, parks] =
-            ["existing.i32", "proposed.i32", "proposals.u32", "parks.u32"].map(|name| read(folder, name));
+        let [existing, proposed, proposals, parks] = INPUTS.map(|name| read_cells(folder, name));
         let highest = i64::from(*existing.iter().chain(&proposed).max().unwrap());
         let suns_from = |edge| solar::suns(LATITUDE, DAY, 1000, edge).into_iter().map(move |sun| (edge, sun));
         let suns = suns_from(Edge::South).chain(suns_from(Edge::North)).collect();
@@ -160,7 +150,7 @@ impl City {
     }
 
     fn check_rasters(&self, folder: &Path, cells: impl Iterator<Item = usize>) {
-        let rasters = ["before.u32", "after.u32", "lost.u32"].map(|name| read(folder, name));
+        let rasters = OUTPUTS.map(|name| read_cells(folder, name));
         for cell in cells {
             let mut figures = Figures::default();
             self.add_cell(cell, &mut figures);
@@ -172,7 +162,7 @@ impl City {
 }
 
 /// Writes a sloping city of blocks. A few have proposals, which build or demolish, and some are on parks.
-fn draw_city(folder: &Path, width: usize, depth: usize, mut seed: u64) {
+fn draw_city(name: &str, width: usize, depth: usize, mut seed: u64) -> PathBuf {
     let mut below = |limit: usize| {
         seed = seed.wrapping_mul(6_364_136_223_846_793_005).wrapping_add(1_442_695_040_888_963_407);
         (seed >> 33) as usize % limit
@@ -207,11 +197,8 @@ fn draw_city(folder: &Path, width: usize, depth: usize, mut seed: u64) {
         cells.iter().for_each(|&cell| parks[cell] = id);
     }
 
-    fs::create_dir_all(folder).unwrap();
-    let names = ["existing.i32", "proposed.i32", "proposals.u32", "parks.u32"];
-    for (name, cells) in names.iter().zip([existing, proposed, proposals, parks]) {
-        write(folder, name, &cells);
-    }
+    let layers = [&existing, &proposed, &proposals, &parks];
+    map(name, width, depth, |x, y| layers.map(|layer| layer[y * width + x]))
 }
 
 /// Returns the job's arguments for the model's place and day.
@@ -220,8 +207,7 @@ fn args(width: usize) -> String {
 }
 
 fn check_drawn_city(name: &str, width: usize, depth: usize, seed: u64) {
-    let folder = PathBuf::from(env!("CARGO_TARGET_TMPDIR")).join(name);
-    draw_city(&folder, width, depth, seed);
+    let folder = draw_city(name, width, depth, seed);
     let csv = run(&folder, args(width)).unwrap();
 
     let city = City::read(&folder, width);
@@ -250,8 +236,8 @@ fn every_cell_and_park_of_a_long_city_is_the_models() {
 /// Runs the job twice more for each proposal, as a planner would have to without `--effects`.
 #[test]
 fn a_drawn_citys_effects_are_those_of_separate_runs() {
-    let (folder, width) = (PathBuf::from(env!("CARGO_TARGET_TMPDIR")).join("effects"), 151);
-    draw_city(&folder, width, 120, 3);
+    let width = 151;
+    let folder = draw_city("effects", width, 120, 3);
 
     // One more proposal sinks half the parks, since it takes that for `spared` to be negative.
     let mut city = City::read(&folder, width);
@@ -259,8 +245,8 @@ fn a_drawn_citys_effects_are_those_of_separate_runs() {
         (city.proposed[cell], city.proposals[cell]) = (city.existing[cell] - 3000, 1000);
     }
 
-    write(&folder, "proposed.i32", &city.proposed);
-    write(&folder, "proposals.u32", &city.proposals);
+    write_cells(&folder, "proposed.i32", &city.proposed);
+    write_cells(&folder, "proposals.u32", &city.proposals);
     let csv = run(&folder, args(width) + " --effects").unwrap();
     city.check_rasters(&folder, 0..city.existing.len());
 
@@ -269,7 +255,7 @@ fn a_drawn_citys_effects_are_those_of_separate_runs() {
         let heights =
             |cell: usize| if is_built(city.proposals[cell]) { &city.proposed } else { &city.existing };
         let proposed: Vec<_> = (0..city.existing.len()).map(|cell| heights(cell)[cell]).collect();
-        write(&folder, "proposed.i32", &proposed);
+        write_cells(&folder, "proposed.i32", &proposed);
         let lost = |line: &str| line.split(',').nth(5).unwrap().parse().unwrap();
         run(&folder, args(width)).unwrap().lines().skip(1).map(lost).collect()
     };
@@ -313,7 +299,7 @@ fn the_sample_strip_is_the_models() {
     let csv = fs::read_to_string(folder.join("parks.csv")).unwrap();
     let (lines, parks): (Vec<_>, _) = (csv.lines().skip(1).collect(), city.cells_by_park());
     assert_eq!(lines.len(), parks.len());
-    let rasters = ["before.u32", "after.u32", "lost.u32"].map(|name| read(&folder, name));
+    let rasters = OUTPUTS.map(|name| read_cells(&folder, name));
     let mut shared = Vec::new();
     for (line, (&park, cells)) in lines.iter().zip(&parks) {
         let total = |raster: &Vec<i32>| cells.iter().map(|&cell| i64::from(raster[cell])).sum::<i64>();

@@ -2,7 +2,7 @@
 mod common;
 
 use common::stepped::{Run, Study, Undisturbed};
-use common::{files, folder_of, rasters_are_from, three_towers, Files, OUTPUTS};
+use common::{files, folder_of, rasters, rasters_are_from, three_towers, Files};
 use std::path::{Path, PathBuf};
 use std::{fs, os::unix::fs::symlink};
 
@@ -124,8 +124,7 @@ fn however_two_runs_interleave_without_the_lock_file_the_rasters_are_always_one_
             while !first.call.is_empty() || !second.call.is_empty() {
                 second = second.skip(pace);
                 first = first.skip(1);
-                let read = |name: &str| Some((name.to_owned(), fs::read(folder.join(name)).ok()?));
-                let now = OUTPUTS.into_iter().filter_map(read).collect();
+                let now = rasters(&folder);
                 let is_whole =
                     [&study.earlier, &summer.files, &winter.files].map(|run| rasters_are_from(&now, run));
                 assert!(is_whole.contains(&true), "step {step} at pace {pace} left no run's rasters");

@@ -19,6 +19,28 @@ pub fn files(folder: &Path) -> Files {
     paths.filter(|path| path.is_file()).map(|path| (name(&path), fs::read(path).unwrap())).collect()
 }
 
+/// The same for just the job's three rasters, or those of them that are there.
+pub fn rasters(folder: &Path) -> Files {
+    let read = |name: &str| Some((name.to_owned(), fs::read(folder.join(name)).ok()?));
+    OUTPUTS.into_iter().filter_map(read).collect()
+}
+
+/// Whether each raster among these files is that of `whole`. Some may be missing.
+pub fn rasters_are_from(files: &Files, whole: &Files) -> bool {
+    OUTPUTS.iter().all(|&name| !files.contains_key(name) || files.get(name) == whole.get(name))
+}
+
+/// Decodes an input or an output. Heights are signed, and no test's other numbers need the top bit.
+pub fn read_cells(folder: &Path, name: &str) -> Vec<i32> {
+    let bytes = fs::read(folder.join(name)).unwrap();
+    bytes.chunks(4).map(|cell| i32::from_le_bytes(cell.try_into().unwrap())).collect()
+}
+
+pub fn write_cells(folder: &Path, name: &str, cells: &[i32]) {
+    let bytes: Vec<_> = cells.iter().flat_map(|cell| cell.to_le_bytes()).collect();
+    fs::write(folder.join(name), bytes).unwrap();
+}
+
 /// Makes a folder that holds just these files, in place of any that's there.
 pub fn folder_of(name: impl AsRef<Path>, files: &Files) -> PathBuf {
     let folder = Path::new(env!("CARGO_TARGET_TMPDIR")).join(name);
@@ -33,11 +55,13 @@ pub fn folder_of(name: impl AsRef<Path>, files: &Files) -> PathBuf {
 
 /// Writes a map in a new folder. `cell` gives each cell's existing height, proposed height, proposal and park.
 pub fn map(name: &str, width: usize, rows: usize, cell: impl Fn(usize, usize) -> [i32; 4]) -> PathBuf {
-    let bytes = |layer: usize| {
-        (0..width * rows).flat_map(|i| cell(i % width, i / width)[layer].to_le_bytes()).collect()
-    };
+    let folder = folder_of(name, &Files::new());
+    for (layer, name) in INPUTS.iter().enumerate() {
+        let cells: Vec<_> = (0..width * rows).map(|i| cell(i % width, i / width)[layer]).collect();
+        write_cells(&folder, name, &cells);
+    }
 
-    folder_of(name, &(0..4).map(|layer| (INPUTS[layer].to_owned(), bytes(layer))).collect())
+    folder
 }
 
 /// A park with a tall tower behind a low one to its south, and a third to its east, if they're proposed.
@@ -49,9 +73,4 @@ pub fn three_towers(name: &str, proposed: &[i32]) -> PathBuf {
         (210..=239, 0..=29) if proposed.contains(&3) => [0, 40_000, 3, 0],
         _ => [0; 4],
     })
-}
-
-/// Whether each raster among these files is that of `whole`. Some may be missing.
-pub fn rasters_are_from(files: &Files, whole: &Files) -> bool {
-    OUTPUTS.iter().all(|&name| !files.contains_key(name) || files.get(name) == whole.get(name))
 }
