@@ -1,8 +1,9 @@
-//! Gives the job arguments that aren't UTF-8.
+//! Gives the job arguments that are unusual or wrong.
 mod common;
 
 use common::job::run;
-use common::{files, folder_of, three_towers};
+use common::maps::{one_tower, three_towers};
+use common::{files, folder_of};
 use std::ffi::OsStr;
 use std::os::unix::ffi::OsStrExt;
 
@@ -31,5 +32,23 @@ fn any_other_argument_that_isnt_utf_8_gets_a_plain_error() {
         args[position] = b"\xfc";
         assert_eq!(run(OsStr::from_bytes(args[0]), args[1..].join(&b' ')).unwrap_err(), error);
         assert!(files(&folder) == earlier);
+    }
+}
+
+#[test]
+fn only_the_last_argument_may_ask_for_effects() {
+    let folder = one_tower("usage");
+    for args in [
+        "41 1000 0 1 --effect",
+        "41 1000 0 1 ",
+        "41 1000 0 1 --effects --effects",
+        "41 1000 0 1 --effects 1",
+        "--effects 41 1000 0 1",
+        "41 1000 0 --effects",
+    ] {
+        assert_eq!(
+            run(&folder, args).unwrap_err(),
+            "usage: shadow_job FOLDER WIDTH CELL_MM LATITUDE DAY_OF_YEAR [--effects]\n"
+        );
     }
 }

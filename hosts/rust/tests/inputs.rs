@@ -2,8 +2,9 @@
 mod common;
 
 use common::job::Ending;
+use common::maps::three_towers;
 use common::stepped::{Run, Study};
-use common::{files, three_towers, Files, INPUTS};
+use common::{files, Files, INPUTS};
 use std::fs::{self, File};
 use std::os::unix::fs::{FileExt, PermissionsExt};
 use std::{path::Path, time::UNIX_EPOCH};

@@ -6,7 +6,8 @@ mod common;
 mod solar;
 
 use common::job::run;
-use common::{map, read_cells, write_cells, INPUTS, OUTPUTS};
+use common::maps::map;
+use common::{read_cells, write_cells, INPUTS, OUTPUTS};
 use solar::Edge;
 use std::collections::{BTreeMap, BTreeSet};
 use std::path::{Path, PathBuf};

@@ -1,9 +1,11 @@
 //! Checks what's left of the last results when a run fails or is killed, above all as it replaces them.
+//! These tests try every step of a run. real_time.rs also kills runs in the middle of a step.
 mod common;
 
-use common::job::{self, finish, Ending};
+use common::job::{self, finish, in_london, Ending};
+use common::maps::{park_of_towers, three_towers, TOWERS_WIDTH};
 use common::stepped::{Run, Study, Undisturbed};
-use common::{files, rasters_are_from, three_towers, Files, OUTPUTS};
+use common::{files, rasters, rasters_are_from, Files, OUTPUTS};
 use std::fs::{self, File};
 use std::path::{Path, PathBuf};
 
@@ -159,4 +161,24 @@ fn results_that_a_run_left_out_of_place_outlast_any_later_run_that_fails() {
 
         assert!(Undisturbed::run(&folder, 80).files == study.earlier, "step {step} wasn't cleared up");
     }
+}
+
+#[test]
+fn a_run_changes_no_file_that_its_rasters_are_linked_to() {
+    let rasters_of = |folder: &Path, day| {
+        job::run(folder, in_london(TOWERS_WIDTH, day)).unwrap();
+        rasters(folder)
+    };
+
+    // As in a study that was copied by `cp -al`, to try another day without copying the map.
+    let (original, copy) = (park_of_towers("original"), park_of_towers("linked_copy"));
+    let summer = rasters_of(&original, 172);
+    rasters_of(&original, 355);
+    let earlier = files(&original);
+    for name in OUTPUTS {
+        fs::hard_link(original.join(name), copy.join(name)).unwrap();
+    }
+
+    assert!(rasters_of(&copy, 172) == summer && summer.len() == OUTPUTS.len());
+    assert!(files(&original) == earlier, "the original study changed");
 }

@@ -1,8 +1,10 @@
 //! Switches a run's folder for another, or deletes its lock file, while it's running.
+//! These tests choose each step of each run. real_time.rs also overlaps runs that really wait for a lock.
 mod common;
 
+use common::maps::three_towers;
 use common::stepped::{Run, Study, Undisturbed};
-use common::{files, folder_of, rasters, rasters_are_from, three_towers, Files};
+use common::{files, folder_of, rasters, rasters_are_from, Files};
 use std::path::{Path, PathBuf};
 use std::{fs, os::unix::fs::symlink};
 

@@ -1,6 +1,7 @@
 //! What the tests of the built job share.
 #![allow(dead_code)] // Each file of tests uses only some of it.
 pub mod job;
+pub mod maps;
 pub mod stepped;
 
 use std::collections::BTreeMap;
@@ -51,26 +52,4 @@ pub fn folder_of(name: impl AsRef<Path>, files: &Files) -> PathBuf {
     fs::create_dir_all(&folder).unwrap();
     files.iter().for_each(|(name, bytes)| fs::write(folder.join(name), bytes).unwrap());
     folder
-}
-
-/// Writes a map in a new folder. `cell` gives each cell's existing height, proposed height, proposal and park.
-pub fn map(name: &str, width: usize, rows: usize, cell: impl Fn(usize, usize) -> [i32; 4]) -> PathBuf {
-    let folder = folder_of(name, &Files::new());
-    for (layer, name) in INPUTS.iter().enumerate() {
-        let cells: Vec<_> = (0..width * rows).map(|i| cell(i % width, i / width)[layer]).collect();
-        write_cells(&folder, name, &cells);
-    }
-
-    folder
-}
-
-/// A park with a tall tower behind a low one to its south, and a third to its east, if they're proposed.
-pub fn three_towers(name: &str, proposed: &[i32]) -> PathBuf {
-    map(name, 300, 150, |x, y| match (x, y) {
-        (100..=199, 0..=59) => [0, 0, 0, 1],
-        (130..=169, 105..=129) if proposed.contains(&1) => [0, 150_000, 1, 0],
-        (130..=169, 70..=94) if proposed.contains(&2) => [0, 60_000, 2, 0],
-        (210..=239, 0..=29) if proposed.contains(&3) => [0, 40_000, 3, 0],
-        _ => [0; 4],
-    })
 }

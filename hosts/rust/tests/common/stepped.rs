@@ -1,7 +1,8 @@
 //! Runs the built job one step at a time, where a step is a call that touches a file. So a test can change
 //! the folder, start another run or fail a call at an exact point, and can try every point in turn.
 use super::job::{self, in_london, Ending};
-use super::{files, folder_of, map, Files};
+use super::maps::map;
+use super::{files, folder_of, Files};
 use std::io::{BufRead, BufReader, Write};
 use std::os::{fd::OwnedFd, unix::net::UnixStream};
 use std::path::{Path, PathBuf};

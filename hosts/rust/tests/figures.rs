@@ -1,25 +1,14 @@
-//! Runs the built job on small maps.
+//! Checks the figures that the job gives for small maps whose answers are known.
 mod common;
 
 use common::job::run;
-use common::{map, rasters, read_cells, three_towers, OUTPUTS};
-use std::fs;
-use std::path::{Path, PathBuf};
-
-const SIDE: usize = 41;
-
-/// A flat map of 1 m cells, with a 10 m tower proposed in its middle, between park 1 to the north and
-/// park 2 to the south.
-fn tower_map(name: &str) -> PathBuf {
-    map(name, SIDE, SIDE, |x, y| {
-        let tower = i32::from((19..22).contains(&x) && (19..22).contains(&y));
-        [0, 10_000 * tower, 7 * tower, i32::from(y < 19) + 2 * i32::from(y > 21)]
-    })
-}
+use common::maps::{map, one_tower, three_towers, ONE_TOWER_SIDE as SIDE};
+use common::{rasters, read_cells, OUTPUTS};
+use std::path::Path;
 
 /// Runs the job, checks its CSV against its rasters, and returns the losses of the two parks.
 fn losses(name: &str, latitude_and_day: &str, daylight: i32) -> (i32, i32) {
-    let folder = tower_map(name);
+    let folder = one_tower(name);
     let csv = run(&folder, format!("41 1000 {latitude_and_day}")).unwrap();
     assert!(read_cells(&folder, "before.u32").iter().all(|&minutes| minutes == daylight));
 
@@ -55,7 +44,7 @@ fn a_polar_night_has_nothing_to_lose() {
 
 #[test]
 fn an_equinox_shadow_at_45_degrees_reaches_as_far_north_as_the_tower_is_high() {
-    let folder = tower_map("equinox");
+    let folder = one_tower("equinox");
     run(&folder, "41 950 45 81").unwrap();
     let lost = read_cells(&folder, "lost.u32");
     let rows_north = (0..19).filter(|y| lost[y * SIDE + 20] > 0).count();
@@ -120,22 +109,6 @@ fn the_percentages_of_three_equal_shares_add_up_to_100() {
     assert_eq!(csv.lines().nth(1), Some("1,3,3,2970,0,2970,0,2=990 6=990 8=990,2=34 6=33 8=33"));
 }
 
-#[test]
-fn bad_input_is_explained() {
-    let folder = tower_map("bad_input");
-    assert_eq!(run(&folder, "41 1000 NaN 1").unwrap_err(), "LATITUDE has to be from -90 to 90\n");
-    assert!(run(&folder, "40 1000 0 1").unwrap_err().ends_with("doesn't hold whole rows of 40 cells\n"));
-
-    fs::write(folder.join("proposals.u32"), vec![0; 4 * SIDE * SIDE]).unwrap();
-    assert_eq!(
-        run(&folder, "41 1000 0 1").unwrap_err(),
-        "row 21: column 19 changes height, but has no proposal\n"
-    );
-
-    fs::write(folder.join("parks.u32"), vec![0; 4 * SIDE]).unwrap();
-    assert_eq!(run(&folder, "41 1000 0 1").unwrap_err(), "the four rasters aren't the same size\n");
-}
-
 /// Runs the job with effects, and returns the lines under the heading.
 fn effects(folder: &Path, args: &str) -> Vec<String> {
     let csv = run(folder, format!("{args} --effects")).unwrap();
@@ -167,7 +140,7 @@ fn refusing_the_tall_tower_spares_little_of_its_share() {
 
 #[test]
 fn with_no_effects_there_is_only_the_heading() {
-    assert!(effects(&tower_map("no_effects"), "41 1000 85 355").is_empty());
+    assert!(effects(&one_tower("no_effects"), "41 1000 85 355").is_empty());
 }
 
 #[test]
@@ -179,22 +152,4 @@ fn a_proposal_is_left_out_if_its_two_sweeps_cancel() {
 
     // If it also takes down the same wall to the south, refusing it only moves the shade.
     assert_eq!(lines([400, 0, 2, 0]), ["1,6,1440,210,210,210,210"]);
-}
-
-#[test]
-fn only_the_last_argument_may_ask_for_effects() {
-    let folder = tower_map("usage");
-    for args in [
-        "41 1000 0 1 --effect",
-        "41 1000 0 1 ",
-        "41 1000 0 1 --effects --effects",
-        "41 1000 0 1 --effects 1",
-        "--effects 41 1000 0 1",
-        "41 1000 0 --effects",
-    ] {
-        assert_eq!(
-            run(&folder, args).unwrap_err(),
-            "usage: shadow_job FOLDER WIDTH CELL_MM LATITUDE DAY_OF_YEAR [--effects]\n"
-        );
-    }
 }

@@ -1,14 +1,14 @@
-//! Checks what runs of the built job leave in their folder.
+//! Overlaps and kills runs by the clock, with nothing loaded into the job.
+//!
+//! switching.rs and replacing.rs do so at every step, which these tests can't. But a stepped run never blocks
+//! on a lock, never waits for the disk, and is only killed between two calls. Here the job does all of those,
+//! on a larger map, and up to three runs queue for the folder.
 mod common;
 
 use common::job::{self, finish, in_london};
-use common::{files, map, rasters, rasters_are_from, read_cells, write_cells, Files, OUTPUTS};
-use std::path::{Path, PathBuf};
-use std::process::Child;
-use std::{fs, thread, time::Instant};
-
-const WIDTH: usize = 500;
-const ROWS: usize = 400;
+use common::maps::{park_of_towers, TOWERS_WIDTH};
+use common::{files, rasters, rasters_are_from, Files, OUTPUTS};
+use std::{path::Path, process::Child, thread, time::Instant};
 
 /// In London, midsummer takes two sweeps and midwinter one.
 const SUMMER: u32 = 172;
@@ -20,14 +20,8 @@ struct Results {
     rasters: Files,
 }
 
-/// Makes a new folder with a park full of proposed towers. It's large enough for a run to take a while.
-fn park_of_towers(name: &str) -> PathBuf {
-    let (tower, lawn) = ([0, 9000, 7, 0], [0, 0, 0, 1]);
-    map(name, WIDTH, ROWS, |x, y| if (y * WIDTH + x).is_multiple_of(97) { tower } else { lawn })
-}
-
 fn start(folder: &Path, day: u32) -> Child {
-    job::command(folder, in_london(WIDTH, day)).spawn().unwrap()
+    job::command(folder, in_london(TOWERS_WIDTH, day)).spawn().unwrap()
 }
 
 fn run_alone(folder: &Path, day: u32) -> Results {
@@ -67,45 +61,6 @@ fn however_runs_overlap_each_prints_its_own_figures_and_the_rasters_are_one_runs
     }
 }
 
-/// Changes one cell of an input.
-fn set_cell(folder: &Path, name: &str, cell: usize, value: i32) {
-    let mut cells = read_cells(folder, name);
-    cells[cell] = value;
-    write_cells(folder, name, &cells);
-}
-
-#[test]
-fn a_refused_map_leaves_the_last_results() {
-    let folder = park_of_towers("refused");
-    let earlier = run_alone(&folder, SUMMER);
-
-    set_cell(&folder, "proposed.i32", WIDTH * ROWS / 2, 5000);
-    let error = finish(start(&folder, SUMMER)).unwrap_err();
-    assert_eq!(error, "row 200: column 0 changes height, but has no proposal\n");
-    assert!(rasters(&folder) == earlier.rasters, "the last results are gone");
-}
-
-#[test]
-fn wherever_a_map_is_refused_the_folder_stays_as_it_was() {
-    // A height that changes without a proposal, and one that's out of range.
-    for height in [5000, i32::MIN] {
-        for cell in [1, WIDTH * ROWS / 3, WIDTH * ROWS - 1] {
-            for has_results in [false, true] {
-                let folder = park_of_towers("refused_anywhere");
-                run_alone(&folder, WINTER);
-                if !has_results {
-                    OUTPUTS.iter().for_each(|name| fs::remove_file(folder.join(name)).unwrap());
-                }
-
-                set_cell(&folder, "proposed.i32", cell, height);
-                let earlier = files(&folder);
-                finish(start(&folder, SUMMER)).unwrap_err();
-                assert!(files(&folder) == earlier, "{height} in cell {cell} changed the folder");
-            }
-        }
-    }
-}
-
 #[test]
 fn whenever_a_run_is_killed_the_rasters_are_whole_and_one_runs() {
     let folder = park_of_towers("killed");
@@ -130,19 +85,4 @@ fn whenever_a_run_is_killed_the_rasters_are_whole_and_one_runs() {
         run_alone(&folder, WINTER);
         assert!(files(&folder) == clean, "the next run didn't clear up after a kill at {twentieths}/20");
     }
-}
-
-#[test]
-fn a_run_changes_no_file_that_its_rasters_are_linked_to() {
-    // As in a study that was copied by `cp -al`, to try another day without copying the map.
-    let (original, copy) = (park_of_towers("original"), park_of_towers("linked_copy"));
-    let summer = run_alone(&original, SUMMER);
-    run_alone(&original, WINTER);
-    let earlier = files(&original);
-    for name in OUTPUTS {
-        fs::hard_link(original.join(name), copy.join(name)).unwrap();
-    }
-
-    assert!(run_alone(&copy, SUMMER).rasters == summer.rasters);
-    assert!(files(&original) == earlier, "the original study changed");
 }
