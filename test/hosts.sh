@@ -36,7 +36,7 @@ awk -F , '
 ' "$city/parks.csv"
 
 # Figures can add up and still be wrong, so they're also set beside a model.
-STRIP="$city" cargo test --offline --quiet --release --test model -- --ignored
+STRIP="$city" cargo test --offline --quiet --release --test sample_city -- --ignored
 
 # With effects, the strip has the same rasters, figures and shares. Nothing in it is lowered, so
 # each share is between what's spared and what's taken alone.
