@@ -1,4 +1,6 @@
 //! Checks what crosses between Rust and the library.
+mod common;
+
 use stet_shadows::{percents_of, stet, Mapper, Park, Row, RowError, SetupError, Share, Sun};
 
 const NOON: Sun = Sun { columns: 0, rows: 1, drop: 1000, minutes: 60 };
@@ -57,4 +59,11 @@ fn only_a_share_that_takes_something_has_a_percentage() {
 fn stopping_short_is_an_error() {
     let mapper = Mapper::new(1, &[NOON], &[Park { id: 5, last_row: 1 }]).unwrap();
     assert_eq!(mapper.finish().unwrap_err().to_string(), "the rows ended before the last row of parks [5]");
+}
+
+#[test]
+fn the_tower_example_prints_its_shadow_and_its_report() {
+    let shadow = "[60, 60]\n[0, 60]\n[0, 60]\n[60, 60]\n";
+    let report = "park 5 loses 120 of 360 cell-minutes\nproposal 7 takes 120\n";
+    assert_eq!(common::run_example("tower", &[]), format!("{shadow}{report}"));
 }

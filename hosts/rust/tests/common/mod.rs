@@ -5,8 +5,8 @@ pub mod maps;
 pub mod stepped;
 
 use std::collections::BTreeMap;
-use std::fs;
 use std::path::{Path, PathBuf};
+use std::{ffi::OsStr, fs, process::Command};
 
 pub const INPUTS: [&str; 4] = ["existing.i32", "proposed.i32", "proposals.u32", "parks.u32"];
 pub const OUTPUTS: [&str; 3] = ["before.u32", "after.u32", "lost.u32"];
@@ -52,4 +52,13 @@ pub fn folder_of(name: impl AsRef<Path>, files: &Files) -> PathBuf {
     fs::create_dir_all(&folder).unwrap();
     files.iter().for_each(|(name, bytes)| fs::write(folder.join(name), bytes).unwrap());
     folder
+}
+
+/// Runs a program in examples/, which has to succeed, and returns what it prints.
+pub fn run_example(name: &str, args: &[&OsStr]) -> String {
+    let mut cargo = Command::new(env!("CARGO"));
+    cargo.args(["run", "--offline", "--quiet", "--release", "--example", name, "--"]).args(args);
+    let output = cargo.output().unwrap();
+    assert!(output.status.success(), "{}", String::from_utf8_lossy(&output.stderr));
+    String::from_utf8(output.stdout).unwrap()
 }
