@@ -52,3 +52,21 @@ fn only_the_last_argument_may_ask_for_effects() {
         );
     }
 }
+
+#[test]
+fn a_number_that_is_out_of_range_is_named_and_changes_no_file() {
+    let folder = three_towers("out_of_range", &[1, 2, 3]);
+    run(&folder, "300 1000 51.5 80").unwrap();
+    let earlier = files(&folder);
+    for (args, error) in [
+        ("0 1000 51.5 172", "WIDTH has to be from 1 to 4294967295\n"),
+        ("300 0 51.5 172", "CELL_MM has to be from 1 to 1000000\n"),
+        ("300 1000001 51.5 172", "CELL_MM has to be from 1 to 1000000\n"),
+        ("300 1000 90.1 172", "LATITUDE has to be from -90 to 90\n"),
+        ("300 1000 51.5 0", "DAY_OF_YEAR has to be from 1 to 366\n"),
+        ("300 1000 51.5 367", "DAY_OF_YEAR has to be from 1 to 366\n"),
+    ] {
+        assert_eq!(run(&folder, args).unwrap_err(), error);
+        assert!(files(&folder) == earlier, "{args} changed the folder");
+    }
+}

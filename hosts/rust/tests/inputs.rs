@@ -1,13 +1,14 @@
-//! Changes a run's inputs while it's reading them.
+//! Changes a run's inputs while it's reading them, or waiting its turn.
 mod common;
 
 use common::job::Ending;
-use common::maps::three_towers;
+use common::maps::{three_towers, THREE_TOWERS_IN_SUMMER};
 use common::stepped::{Run, Study};
 use common::{files, Files, INPUTS};
 use std::fs::{self, File};
 use std::os::unix::fs::{FileExt, PermissionsExt};
-use std::{path::Path, time::UNIX_EPOCH};
+use std::path::Path;
+use std::time::{SystemTime, UNIX_EPOCH};
 
 /// Returns an input's cells with its rows upside down and mirrored, and its first cell changed.
 fn other_cells(path: &Path) -> Vec<u8> {
@@ -35,15 +36,35 @@ fn rename_over(path: &Path) {
 
 /// Runs day 172, and changes an input at one step. Returns how it ended, and the folder with that input put back.
 fn disturb(study: &Study, step: usize, name: &str, change: fn(&Path)) -> (Ending, Files) {
-    // The map was saved long ago, so that a new write changes its time however coarse the clock is.
     let folder = study.reset();
-    open(&folder.join(name)).set_modified(UNIX_EPOCH).unwrap();
+    backdate(&folder.join(name));
 
     let run = Run::start(&folder, 172).skip(step);
     change(&folder.join(name));
     let ending = run.finish();
     fs::write(folder.join(name), &study.earlier[name]).unwrap();
     (ending, files(&folder))
+}
+
+/// The same, but the change comes while the run waits for shadow_job.lock, which something else holds.
+fn disturb_while_waiting(study: &Study, name: &str, change: fn(&Path)) -> (Ending, Files) {
+    let folder = study.reset();
+    backdate(&folder.join(name));
+    let lock = open(&folder.join("shadow_job.lock"));
+    lock.lock().unwrap();
+
+    let run = Run::start(&folder, 172).skip(study.summer.calls.len());
+    assert_eq!(run.call, "wait");
+    change(&folder.join(name));
+    lock.unlock().unwrap();
+    let ending = run.finish();
+    fs::write(folder.join(name), &study.earlier[name]).unwrap();
+    (ending, files(&folder))
+}
+
+/// Makes it look as if a file was saved long ago, so that a new write changes its time however coarse the clock.
+fn backdate(path: &Path) {
+    open(path).set_modified(UNIX_EPOCH).unwrap();
 }
 
 fn is_blamed(name: &str, ending: &Ending) -> bool {
@@ -142,4 +163,25 @@ fn nothing_that_leaves_an_open_input_unwritten_disturbs_a_run() {
         assert_eq!(ending.as_ref(), Ok(&study.summer.csv), "step {step}");
         assert!(left == study.summer.files, "step {step}");
     }
+}
+
+#[test]
+fn touching_an_input_while_a_run_waits_its_turn_fails_the_run() {
+    let study = Study::of(three_towers("touched_while_waiting", &[1, 2, 3]));
+    let touch = |path: &Path| open(path).set_modified(SystemTime::now()).unwrap();
+    let (ending, left) = disturb_while_waiting(&study, "proposed.i32", touch);
+    assert!(is_blamed("proposed.i32", &ending), "{ending:?}");
+    assert!(left == study.earlier);
+}
+
+#[test]
+fn a_run_that_waits_its_turn_keeps_the_map_that_it_started_with() {
+    let study = Study::of(three_towers("renamed_while_waiting", &[1, 2, 3]));
+    let (ending, left) = disturb_while_waiting(&study, "proposed.i32", |path| {
+        fs::copy(path.with_file_name("existing.i32"), path.with_extension("new")).unwrap();
+        fs::rename(path.with_extension("new"), path).unwrap();
+    });
+
+    assert_eq!(ending.unwrap().lines().nth(1), Some(THREE_TOWERS_IN_SUMMER));
+    assert!(left == study.summer.files);
 }

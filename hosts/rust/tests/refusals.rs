@@ -3,7 +3,8 @@ mod common;
 
 use common::job::{in_london, run};
 use common::maps::{
-    one_tower, park_of_towers, ONE_TOWER_SIDE as SIDE, TOWERS_ROWS as ROWS, TOWERS_WIDTH as WIDTH,
+    one_tower, park_of_towers, three_towers, ONE_TOWER_SIDE as SIDE, TOWERS_ROWS as ROWS,
+    TOWERS_WIDTH as WIDTH,
 };
 use common::{files, rasters, read_cells, write_cells, OUTPUTS};
 use std::{fs, path::Path};
@@ -22,6 +23,22 @@ fn bad_input_is_explained() {
 
     fs::write(folder.join("parks.u32"), vec![0; 4 * SIDE]).unwrap();
     assert_eq!(run(&folder, "41 1000 0 1").unwrap_err(), "the four rasters aren't the same size\n");
+}
+
+#[test]
+fn an_input_that_is_missing_or_empty_is_named_and_the_last_results_stay() {
+    let folder = three_towers("no_parks", &[1, 2, 3]);
+    run(&folder, "300 1000 51.5 80").unwrap();
+    let (parks, earlier) = (folder.join("parks.u32"), rasters(&folder));
+    let expect_refusal = |reason: &str| {
+        assert_eq!(run(&folder, "300 1000 51.5 172"), Err(format!("{}: {reason}\n", parks.display())));
+        assert!(rasters(&folder) == earlier);
+    };
+
+    fs::remove_file(&parks).unwrap();
+    expect_refusal("No such file or directory (os error 2)");
+    fs::write(&parks, []).unwrap();
+    expect_refusal("doesn't hold whole rows of 300 cells");
 }
 
 /// Changes one cell of an input.

@@ -3,10 +3,11 @@
 mod common;
 
 use common::job::{self, finish, in_london, Ending};
-use common::maps::{park_of_towers, three_towers, TOWERS_WIDTH};
+use common::maps::{park_of_towers, three_towers, THREE_TOWERS_IN_SUMMER, TOWERS_WIDTH};
 use common::stepped::{Run, Study, Undisturbed};
-use common::{files, rasters, rasters_are_from, Files, OUTPUTS};
+use common::{files, folder_of, rasters, rasters_are_from, Files, OUTPUTS};
 use std::fs::{self, File};
+use std::os::unix::fs::symlink;
 use std::path::{Path, PathBuf};
 
 #[test]
@@ -181,4 +182,18 @@ fn a_run_changes_no_file_that_its_rasters_are_linked_to() {
 
     assert!(rasters_of(&copy, 172) == summer && summer.len() == OUTPUTS.len());
     assert!(files(&original) == earlier, "the original study changed");
+}
+
+#[test]
+fn a_symbolic_link_in_a_rasters_place_is_replaced_and_not_written_through() {
+    let study = Study::of(three_towers("symbolic_link", &[1, 2, 3]));
+    let folder = study.reset();
+    let (lost, moved) = (folder.join("lost.u32"), folder_of("moved_out", &Files::new()).join("lost.u32"));
+    fs::rename(&lost, &moved).unwrap();
+    symlink(&moved, &lost).unwrap();
+
+    let csv = job::run(&folder, "300 1000 51.5 172").unwrap();
+    assert_eq!(csv.lines().nth(1), Some(THREE_TOWERS_IN_SUMMER));
+    assert!(fs::symlink_metadata(&lost).unwrap().is_file() && files(&folder) == study.summer.files);
+    assert!(fs::read(moved).unwrap() == study.earlier["lost.u32"]);
 }

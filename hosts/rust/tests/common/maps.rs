@@ -24,6 +24,10 @@ pub fn three_towers(name: &str, proposed: &[i32]) -> PathBuf {
     })
 }
 
+/// The park's line for day 172 in London, when all three towers are proposed.
+pub const THREE_TOWERS_IN_SUMMER: &str =
+    "1,6000,0,5940000,4812915,1127085,0,1=243360 2=176670 3=707055,1=21 2=16 3=63";
+
 pub const ONE_TOWER_SIDE: usize = 41;
 
 /// A flat map of 1 m cells, with a 10 m tower proposed in its middle, between park 1 to the north and
