@@ -1,4 +1,4 @@
-import ./model
+import ./tests/helpers/model
 
 test "a share gets the nearest whole percentage, where those add up to 100" {
   expect percents_of([240]) == [100]

@@ -1,8 +1,8 @@
 // A slow, plain model. It holds the whole map, and looks from each cell toward each sun.
 
-import ./account { Effect, Report, Share }
-import ./row { Light, ParkId, ProposalId, Row }
-import ./sun { Sun }
+import /account { Effect, Report, Share }
+import /row { Light, ParkId, ProposalId, Row }
+import /sun { Sun }
 
 // A cell on the line toward the sun, and how far the ray descends from there.
 data Sighted { x: Int, y: Int, descent: Int }
