@@ -1,55 +1,42 @@
 import random
 import ./beam { Tops }
-import ./row { ProposalId }
 import ./sun { Height }
+import ./tests/helpers/cells { ground, row_of, site }
 
-// Takes the cells along one ray, each as its two heights and its proposal, and returns the beam
-// over each. The ray descends 1 a cell, and is tried down a column and along a row.
-fn beams_over(cells: [(Height, Height, ProposalId)]) -> List<Beam> {
+// Takes the cells along one ray, and returns the beam over each. The ray descends a millimeter a
+// cell, and is tried down a column and along a row.
+fn beams_over(cells: [Row]) -> List<Beam> {
   var along = BeamFront(Sun { columns: 1, rows: 0, drop: 1, minutes: 1 }, cells.size)
   along.advance(row_of(cells), 0)
 
   var down = BeamFront(Sun { columns: 0, rows: 1, drop: 1, minutes: 1 }, 1)
   for y, cell in cells {
-    down.advance(row_of([cell]), y)
+    down.advance(cell, y)
     expect down.beams[0] == along.beams[y]
   }
 
   along.beams
 }
 
-fn row_of(cells: [(Height, Height, ProposalId)]) -> Row {
-  Row {
-    existing: cells.map(cell => cell.0),
-    proposed: cells.map(cell => cell.1),
-    proposals: cells.map(cell => cell.2),
-    parks: List.filled(cells.size, 0),
-  }
-}
-
-const ground: (Height, Height, ProposalId) = (0, 0, 0)
-
 test "a shadow that's hidden in another is still carried" {
-  expect beams_over([(0, 9, 1), (0, 4, 2), ground])[2].tops
+  expect beams_over([site(0, 9, 1), site(0, 4, 2), ground])[2].tops
     == [Tops { proposal: 1, alone: 7, without: 3 }, Tops { proposal: 2, alone: 3, without: 7 }]
 }
 
 test "what a proposal would lower stays standing without it" {
-  expect beams_over([(9, 0, 1), ground])[1]
+  expect beams_over([site(9, 0, 1), ground])[1]
     == Beam { before: 8, after: 0, tops: [Tops { proposal: 1, alone: 0, without: 8 }] }
 }
 
 test "a proposal with two buildings is carried once" {
-  expect beams_over([(0, 5, 1), (0, 9, 1), ground])[2].tops
+  expect beams_over([site(0, 5, 1), site(0, 9, 1), ground])[2].tops
     == [Tops { proposal: 1, alone: 8, without: 0 }]
 }
 
 test "a beam doesn't keep the proposals whose shadows have ended" {
   (existing, proposed): (Height, Height) = each((0, 3), (3, 0))
-  beams = beams_over(List
-    .filled_by(1000, i => (existing, proposed, u32(i + 1)))
-    .flat_map(site => { [site, ground, ground, ground, ground] }))
-
+  sites = List.filled_by(1000, i => site(existing, proposed, u32(i + 1)))
+  beams = beams_over(sites.flat_map(cell => [cell, ground, ground, ground, ground]))
   expect beams.all(beam => beam.tops.size <= 1)
 }
 
@@ -60,19 +47,16 @@ test "a proposal's tops are those of fronts over its two cities" (seed: u64) {
   var whole = BeamFront(sun, width), separate = BeamFront(sun, width)
   for y in 0..9 {
     cells = List.filled_by(width, _ => {
-      (Height(rng.below(4)), Height(rng.below(9)), u32(1 + rng.below(3)))
+      site(Height(rng.below(4)), Height(rng.below(9)), u32(1 + rng.below(3)))
     })
 
     // This takes the city with proposal 1 alone as the existing one, and that without it as
     // proposed.
-    separate.advance(
-      row_of(cells.map(((low, high, id)) => if id == 1 {
-        (high, low, id)
-      } else {
-        (low, high, id)
-      })),
-      y,
-    )
+    swapped = cells.map(cell => {
+      if cell.proposals == [1] { site(cell.proposed[0], cell.existing[0], 1) } else { cell }
+    })
+
+    separate.advance(row_of(swapped), y)
     whole.advance(row_of(cells), y)
     for x, beam in whole.beams {
       tops = beam.tops.first_where(tops => tops.proposal == 1)

@@ -1,18 +1,12 @@
 import ./sun { Columns, Height, Millimeters, Rows }
+import ./tests/helpers/cells { ground, roof, row_of, site }
 
 // Takes a picture in which a digit is a height in meters and a dot is the ground, and returns it
 // with a # on each shaded cell.
 fn shade(sun: Sun, picture: [Str]) -> List<Text> {
   var front = Front(sun, picture[0].size), shaded = List<Text>()
   for y, line in picture {
-    heights: List<Height> = line.bytes.map(cell => Height(1000 * Int(cell.to_digit(10) else 0)))
-    row = Row {
-      existing: heights,
-      proposed: heights,
-      proposals: List.filled(line.size, 0),
-      parks: List.filled(line.size, 0),
-    }
-
+    row = row_of(line.bytes.map(cell => roof(Height(1000 * Int(cell.to_digit(10) else 0)))))
     front.advance(row, y)
 
     var drawn = ""
@@ -77,51 +71,36 @@ test "a diagonal wall that's drawn solid stops every ray" {
     .all(behind => not behind.has('.'))
 }
 
-// Takes the cells along one ray, each as its two heights in meters and its proposal, and returns
-// who takes the sun from each. The ray descends a meter a cell, and is tried down a column and
-// along a row.
-fn culprits(cells: [(Int, Int, ProposalId)]) -> List<ProposalId?> {
-  line = Row {
-    existing: cells.map(cell => Height(1000 * cell.0)),
-    proposed: cells.map(cell => Height(1000 * cell.1)),
-    proposals: cells.map(cell => cell.2),
-    parks: List.filled(cells.size, 0),
-  }
-
+// Takes the cells along one ray, and returns who takes the sun from each. The ray descends a meter
+// a cell, and is tried down a column and along a row.
+fn culprits(cells: [Row]) -> List<ProposalId?> {
+  line = row_of(cells)
   var along = Front(light(1, 0, 1000), cells.size), down = Front(light(0, 1, 1000), 1)
   along.advance(line, 0)
-  for i in 0..cells.size {
-    row = Row {
-      existing: [line.existing[i]],
-      proposed: [line.proposed[i]],
-      proposals: [line.proposals[i]],
-      parks: [0],
-    }
-
-    down.advance(row, i)
-    expect down.culprit(row, 0) == along.culprit(line, i)
+  for i, cell in cells {
+    down.advance(cell, i)
+    expect down.culprit(cell, 0) == along.culprit(line, i)
   }
 
   List.filled_by(cells.size, x => along.culprit(line, x))
 }
 
-const ground: (Int, Int, ProposalId) = (0, 0, 0)
-
 test "where shadows overlap, the highest is to blame" {
-  expect culprits([(0, 9, 1), (0, 7, 2), ground]) == [none, 1, 1]
-  expect culprits([(0, 7, 1), (0, 9, 2), ground]) == [none, none, 2]
+  expect culprits([site(0, 9000, 1), site(0, 7000, 2), ground]) == [none, 1, 1]
+  expect culprits([site(0, 7000, 1), site(0, 9000, 2), ground]) == [none, none, 2]
 }
 
 test "in a tie, the nearer proposal is to blame" {
-  expect culprits([(0, 9, 1), (0, 8, 2), ground]) == [none, none, 2]
+  expect culprits([site(0, 9000, 1), site(0, 8000, 2), ground]) == [none, none, 2]
 }
 
 test "a proposal that hides in an existing shadow takes nothing" {
-  expect culprits([(4, 4, 0), (0, 3, 1), ground, ground, ground]).all(culprit => culprit is none)
+  expect culprits([roof(4000), site(0, 3000, 1), ground, ground, ground])
+    .all(culprit => culprit is none)
 }
 
 test "a roof that's lowered into a shadow is its own proposal's loss" {
-  expect culprits([(5, 5, 0), (6, 0, 2)]) == [none, 2]
-  expect culprits([(7, 5, 1), (6, 0, 2)]) == [none, 2]
-  expect culprits([(5, 8, 1), (6, 0, 2)]) == [none, 1]
+  expect culprits([roof(5000), site(6000, 0, 2)]) == [none, 2]
+  expect culprits([site(7000, 5000, 1), site(6000, 0, 2)]) == [none, 2]
+  expect culprits([site(5000, 8000, 1), site(6000, 0, 2)]) == [none, 1]
 }

@@ -2,7 +2,7 @@
 
 import /account { Report, Share }
 import /row { Light, Row }
-import ./helpers/cells { cell_of, lawn, noon }
+import ./helpers/cells { cell_of, lawn, noon, roof, site }
 import ./helpers/sweeps { column_at_noon, reports, sweep }
 
 test "a park that's built over loses all its sunlight" {
@@ -23,7 +23,7 @@ test "a park that's built over loses all its sunlight" {
 }
 
 test "a roof over shaded ground is neither a gain nor a loss" {
-  (_, report) = column_at_noon([cell_of(0, 2500, 2500, 0), cell_of(5, 0, 5000, 7)])
+  (_, report) = column_at_noon([roof(2500), cell_of(5, 0, 5000, 7)])
   expect (report.before, report.after, report.lost, report.gained) == (0, 0, 0, 0)
   expect report.shares == []
 }
@@ -36,7 +36,7 @@ test "a building on a park still casts its shadow" {
 }
 
 test "a built-over cell is charged to its own proposal, even under another's shadow" {
-  (after, report) = column_at_noon([cell_of(0, 0, 9000, 3), cell_of(5, 0, 1000, 7), lawn])
+  (after, report) = column_at_noon([site(0, 9000, 3), cell_of(5, 0, 1000, 7), lawn])
   expect after == [60, 0, 0]
   expect report.lost == 120
   expect report.shares
@@ -44,7 +44,7 @@ test "a built-over cell is charged to its own proposal, even under another's sha
 }
 
 test "a demolition gives nothing back to a built-over cell" {
-  (after, report) = column_at_noon([cell_of(0, 2500, 0, 3), cell_of(5, 0, 1000, 7), lawn])
+  (after, report) = column_at_noon([site(2500, 0, 3), cell_of(5, 0, 1000, 7), lawn])
   expect after == [60, 0, 60]
   expect (report.before, report.after, report.lost, report.gained) == (0, 60, 0, 60)
   expect report.shares == []

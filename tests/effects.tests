@@ -75,7 +75,7 @@ test "each proposal's effects are what the model gives with proposals left out" 
   var rng = random.new(seed)
   (rows, suns) = (with_many_proposals(random_city(edit rng), edit rng), random_suns(edit rng))
   actual = reports_with_effects(rows, suns)
-  expect actual == model.reports_with_effects(rows, map => {
+  expect actual == model.reports_from_separate_runs(rows, map => {
     actual.map(report => model.report_on(map, suns, report.park))
   })
 }
@@ -92,7 +92,7 @@ test "effects are those of separate sweeps, for any sun and any heights" (
   })
 
   expect reports_with_effects(rows, [sun])
-    == model.reports_with_effects(rows, map => reports(map, [sun]))
+    == model.reports_from_separate_runs(rows, map => reports(map, [sun]))
 }
 
 test "asking for effects changes nothing else, and not asking lists none" (seed: u64) {

@@ -4,32 +4,33 @@ import random
 import /account { Share }
 import /row { Light, Row }
 import /sun { Height, Sun }
-import ./helpers/cells { noon, row_of }
+import ./helpers/cells { ground, lawn, noon, row_of, site }
 import ./helpers/drawn { random_city, random_suns }
 import ./helpers/model
 import ./helpers/sweeps { outputs, sweep }
 
 test "each cell adds up the minutes of the suns that reach it" {
   slanted = Sun { columns: 1, rows: 1, drop: 1000, minutes: 15 }
-  lights = sweep([row_of([0, 0], [5, 0]), row_of([0, 0], [0, 0])], [noon, slanted])
+  lights = sweep([row_of([site(0, 5000, 1), ground]), row_of([ground, ground])], [noon, slanted])
   expect lights[1] == Light { before: [75, 75], after: [15, 60], lost: [60, 15] }
 }
 
 test "ground that's already in shade isn't a new loss" {
-  lights = sweep([row_of([2], [3]), row_of([0], [0]), row_of([0], [0]), row_of([0], [0])], [noon])
+  lights = sweep([site(2000, 3000, 1), ground, ground, ground], [noon])
   expect lights.map(light => light.after[0]) == [60, 0, 0, 60]
   expect lights.map(light => light.lost[0]) == [0, 0, 60, 0]
 }
 
 test "minutes that a demolition gives back don't hide a loss" {
   slanted = Sun { columns: 1, rows: 1, drop: 1000, minutes: 60 }
-  lights = sweep([row_of([5, 0], [0, 5]), row_of([0, 0], [0, 0])], [noon, slanted])
+  rows = [row_of([site(5000, 0, 1), site(0, 5000, 2)]), row_of([ground, ground])]
+  lights = sweep(rows, [noon, slanted])
   expect (lights[1].before[1], lights[1].after[1], lights[1].lost[1]) == (60, 60, 60)
 }
 
 test "there may be no suns, or no columns" {
-  expect sweep([row_of([1], [2])], []) == [Light.dark(1)]
-  expect sweep([row_of([], []), row_of([], [])], [Sun { ..noon, columns: each(-2, -1, 1, 2) }])
+  expect sweep([site(1000, 2000, 1)], []) == [Light.dark(1)]
+  expect sweep([row_of([]), row_of([])], [Sun { ..noon, columns: each(-2, -1, 1, 2) }])
     == [Light.dark(0), Light.dark(0)]
 }
 
@@ -69,8 +70,8 @@ test "raising a building never adds sunlight to an unchanged cell" (seed: u64) {
 test "a shadow is carried over thousands of rows" {
   // A tower of 100 m, under a sun that descends 1 m in 30 rows and moves a column in 1000.
   low = Sun { columns: 1, rows: 1000, drop: 33_334, minutes: 15 }
-  flat = Row { ..row_of([0, 0, 0, 0, 0], [0, 0, 0, 0, 0]), proposals: [0; 5], parks: [9; 5] }
-  rows = [row_of([0, 0, 0, 0, 0], [100, 0, 0, 0, 0])] + List.filled(3100, flat)
+  tower = row_of([site(0, 100_000, 1), ground, ground, ground, ground])
+  rows = [tower] + List.filled(3100, row_of(List.filled(5, lawn)))
   all = outputs(rows, [low])
   expect [400, 600, 1600, 2999, 3000].map(y => all[y].light.lost.find(15)) == [0, 1, 2, 3, none]
   expect all[3100].passed[0].shares == [Share { proposal: 1, lost: 2999 * 15, percent: 100 }]

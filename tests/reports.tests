@@ -3,10 +3,9 @@
 import random
 import /account { Report, Share }
 import /ledger { Park }
-import /row { Row }
 import /shadows { Mapper }
 import /sun { Sun }
-import ./helpers/cells { noon, row_of }
+import ./helpers/cells { cell_of, ground, lawn, lawn_of, noon, row_of, site }
 import ./helpers/drawn { many_suns, random_city, random_suns, wide_city, without_demolitions }
 import ./helpers/model
 import ./helpers/sweeps { outputs, parks_in, reports }
@@ -14,11 +13,11 @@ import ./helpers/sweeps { outputs, parks_in, reports }
 test "overlapping shadows are counted once" {
   // Alone, proposal 7 would shade all three cells of the park, and so would 8.
   rows = [
-    Row { ..row_of([0, 0], [9, 0]), proposals: [7, 0] },
-    Row { ..row_of([0, 0], [9, 0]), proposals: [8, 0] },
-    Row { ..row_of([0, 0], [0, 0]), parks: [5, 5] },
-    Row { ..row_of([0, 0], [0, 0]), parks: [5, 0] },
-    Row { ..row_of([0, 0], [0, 0]), parks: [5, 0] },
+    row_of([site(0, 9000, 7), ground]),
+    row_of([site(0, 9000, 8), ground]),
+    row_of([lawn, lawn]),
+    row_of([lawn, ground]),
+    row_of([lawn, ground]),
   ]
 
   expect reports(rows, [noon]) == [
@@ -38,8 +37,8 @@ test "overlapping shadows are counted once" {
 test "each proposal that takes any sunlight is listed once, in the order of their numbers" {
   // Proposal 3 is too low to shade anything, and 4 only blocks a sun that lasts no minutes.
   rows = [
-    Row { ..row_of([0, 0, 0, 0, 0], [9, 9, 1, 9, 0]), proposals: [2, 1, 3, 4, 0] },
-    Row { ..row_of([0, 0, 0, 0, 0], [0, 0, 0, 0, 0]), parks: [5, 5, 5, 0, 5] },
+    row_of([site(0, 9000, 2), site(0, 9000, 1), site(0, 1000, 3), site(0, 9000, 4), ground]),
+    row_of([lawn, lawn, lawn, ground, lawn]),
   ]
 
   instant = Sun { columns: 1, rows: 1, drop: 1000, minutes: 0 }
@@ -51,9 +50,9 @@ test "a report counts the cells that change, and keeps what's gained apart from 
   // A wall comes down in one column and goes up in the next. In the third, the park gets a mound,
   // which builds it over.
   rows = [
-    row_of([9, 0, 0], [0, 9, 0]),
-    Row { ..row_of([0, 0, 0], [0, 0, 1]), parks: [5, 5, 5] },
-    Row { ..row_of([0, 0, 0], [0, 0, 0]), parks: [5, 0, 0] },
+    row_of([site(9000, 0, 1), site(0, 9000, 2), site(0, 0, 3)]),
+    row_of([cell_of(5, 0, 0, 1), cell_of(5, 0, 0, 2), cell_of(5, 0, 1000, 3)]),
+    row_of([lawn, ground, ground]),
   ]
 
   expect reports(rows, [noon]) == [
@@ -75,11 +74,11 @@ test "a report counts the cells that change, and keeps what's gained apart from 
 
 test "a park in pieces is reported once, with its last row" {
   var mapper = Mapper(1, [noon], [Park { id: 4, last_row: 2 }, Park { id: 3, last_row: 2 }])
-  expect mapper.push(Row { ..row_of([0], [0]), parks: [4] }).passed == []
-  expect mapper.push(row_of([0], [0])).passed == []
-  passed = mapper.push(Row { ..row_of([0], [0]), parks: [4] }).passed
+  expect mapper.push(lawn_of(4)).passed == []
+  expect mapper.push(ground).passed == []
+  passed = mapper.push(lawn_of(4)).passed
   expect passed.map(report => (report.park, report.cells)) == [(4, 2), (3, 0)]
-  expect mapper.push(row_of([0], [0])).passed == []
+  expect mapper.push(ground).passed == []
   mapper.finish()
 }
 
@@ -127,6 +126,7 @@ test "building more never looks better for a park, even if it's on the park" (se
   }
 }
 
+// effects.tests checks this against `alone`. Here it needs none of the code for effects.
 test "no proposal is charged for more than it would take alone" (seed: u64) {
   var rng = random.new(seed)
 
@@ -134,13 +134,7 @@ test "no proposal is charged for more than it would take alone" (seed: u64) {
   (rows, suns) = (without_demolitions(random_city(edit rng)), random_suns(edit rng))
   for i, report in reports(rows, suns) {
     for share in report.shares {
-      alone = rows.map(row => Row {
-        ..row,
-        proposed: List.filled_by(row.existing.size, x => {
-          if row.proposals[x] == share.proposal { row.proposed[x] } else { row.existing[x] }
-        }),
-      })
-
+      alone = model.leave_out(rows, other => other != share.proposal)
       expect share.lost <= reports(alone, suns)[i].lost
     }
   }

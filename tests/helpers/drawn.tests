@@ -3,6 +3,7 @@
 import random
 import /row { Row }
 import /sun { Height, Sun }
+import ./cells { roof }
 
 // The numbers are small, so that shadows often overlap, tie and graze.
 pub fn random_city(edit rng: random.Rng) -> List<Row> {

@@ -147,7 +147,7 @@ pub fn report_on(rows: [Row], suns: [Sun], park: ParkId) -> Report {
 }
 
 // Keeps the cells of some proposals at their existing heights.
-fn leave_out(rows: [Row], is_left_out: fn(ProposalId) -> Bool) -> List<Row> {
+pub fn leave_out(rows: [Row], is_left_out: fn(ProposalId) -> Bool) -> List<Row> {
   var revised = copy rows
   for edit row in revised {
     for x, proposal in row.proposals {
@@ -158,8 +158,9 @@ fn leave_out(rows: [Row], is_left_out: fn(ProposalId) -> Bool) -> List<Row> {
   revised
 }
 
-// Takes two more runs for each proposal. `run` returns a map's reports, in any fixed order.
-pub fn reports_with_effects(rows: [Row], run: fn([Row]) -> List<Report>) -> List<Report> {
+// Returns the map's reports with their effects, which take two more runs for each proposal. `run`
+// returns a map's reports without effects, in any fixed order.
+pub fn reports_from_separate_runs(rows: [Row], run: fn([Row]) -> List<Report>) -> List<Report> {
   var reports = run(rows)
   for proposal in Set.of(rows.flat_map(row => row.proposals)).keys().sorted() {
     alone = run(leave_out(rows, other => other != proposal))
