@@ -7,7 +7,9 @@ import /sun { Height, Sun }
 import ./helpers/cells { cell_of, lawn, noon, site }
 import ./helpers/drawn { random_city, random_suns, with_many_proposals, without_demolitions }
 import ./helpers/model
-import ./helpers/sweeps { outputs, outputs_with_effects, reports, reports_with_effects }
+import ./helpers/sweeps {
+  column_at_noon, outputs, outputs_with_effects, reports, reports_with_effects,
+}
 
 // Returns what the park loses, and each effect as its proposal, share, alone and spared.
 fn effects_at_noon(rows: [Row]) -> (Int, List<(u32, Int, Int, Int)>) {
@@ -45,6 +47,14 @@ test "a demolition that takes nothing and spares nothing isn't listed" {
 test "two proposals may take together what neither takes alone" {
   expect effects_at_noon([site(0, 500, 2), cell_of(5, 0, -800, 6)])
     == (60, [(2, 0, 0, 60), (6, 60, 0, 60)])
+}
+
+test "a new park loses the old roof's sunlight, and the building that shades it isn't charged" {
+  rows = [site(0, 15_000, 2), cell_of(5, 20_000, 0, 1)]
+  (_, report) = column_at_noon(rows)
+  expect (report.before, report.after, report.lost) == (60, 0, 60)
+  expect report.shares == [Share { proposal: 1, lost: 60, percent: 100 }]
+  expect effects_at_noon(rows) == (60, [(1, 60, 0, 60), (2, 0, 0, 60)])
 }
 
 test "refusing a demolition may cost a lowered park its sunlight" {

@@ -4,10 +4,10 @@ import random
 import /account { Share }
 import /row { Light, Row }
 import /sun { Height, Sun }
-import ./helpers/cells { ground, lawn, noon, row_of, site }
+import ./helpers/cells { cell_of, ground, lawn, noon, row_of, site }
 import ./helpers/drawn { random_city, random_suns }
 import ./helpers/model
-import ./helpers/sweeps { outputs, sweep }
+import ./helpers/sweeps { column_at_noon, outputs, sweep }
 
 test "each cell adds up the minutes of the suns that reach it" {
   slanted = Sun { columns: 1, rows: 1, drop: 1000, minutes: 15 }
@@ -26,6 +26,14 @@ test "minutes that a demolition gives back don't hide a loss" {
   rows = [row_of([site(5000, 0, 1), site(0, 5000, 2)]), row_of([ground, ground])]
   lights = sweep(rows, [noon, slanted])
   expect (lights[1].before[1], lights[1].after[1], lights[1].lost[1]) == (60, 60, 60)
+}
+
+test "a height that stands for no data is taken as a pit" {
+  rows = [lawn, cell_of(5, -9999, -9999, 0), lawn]
+  expect sweep(rows, [noon]).map(light => light.before[0]) == [60, 0, 60]
+  (after, report) = column_at_noon(rows)
+  expect after == [60, 0, 60]
+  expect (report.before, report.lost) == (120, 0)
 }
 
 test "there may be no suns, or no columns" {

@@ -5,10 +5,10 @@ import /account { Report, Share }
 import /ledger { Park }
 import /shadows { Mapper }
 import /sun { Sun }
-import ./helpers/cells { cell_of, ground, lawn, lawn_of, noon, row_of, site }
+import ./helpers/cells { cell_of, ground, lawn, lawn_of, noon, roof, row_of, site }
 import ./helpers/drawn { many_suns, random_city, random_suns, wide_city, without_demolitions }
 import ./helpers/model
-import ./helpers/sweeps { outputs, parks_in, reports }
+import ./helpers/sweeps { column_at_noon, outputs, parks_in, reports }
 
 test "overlapping shadows are counted once" {
   // Alone, proposal 7 would shade all three cells of the park, and so would 8.
@@ -70,6 +70,14 @@ test "a report counts the cells that change, and keeps what's gained apart from 
       ],
     },
   ]
+}
+
+test "leaving a building off the map turns its shade into a new loss" {
+  cropped = [site(0, 4500, 2)] + List.filled(5, lawn)
+  (_, whole) = column_at_noon([roof(4500)] + cropped)
+  expect (whole.before, whole.lost) == (120, 60)
+  (_, report) = column_at_noon(cropped)
+  expect (report.before, report.lost) == (300, 240)
 }
 
 test "a park in pieces is reported once, with its last row" {
