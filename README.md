@@ -202,9 +202,9 @@ For any map, suns and parks:
   no proposal, or a park that's unlisted or passed. A refused row changes nothing.
 - No call to the library panics, except at the check for overflow that's described below.
 
-The claims are on the calls in shadows.stet, and rules.stet defines their terms. line.stet ties those
-to the true line, and reports.stet and effects.stet say what follows for a report. The rule for
-percentages is in percent.stet.
+The claims are on the calls in shadows.stet, and rules.stet defines their terms. line_proofs.stet
+ties those to the true line, and report_proofs.stet and effect_proofs.stet say what follows for a
+report. The rule for percentages is in percent.stet.
 
 **Where the proofs stop.** They're about the grid, and don't say how close a figure is to the real
 city's. They compare a cell with the true line only at its middle, and where the line runs between two
