@@ -3,6 +3,7 @@
 import ./front { Front }
 import ./percent { Loss, Percent, is_rounding, percents_of }
 import ./row { Light, ParkId, ProposalId, Row }
+import ./rule_proofs
 import ./rules { Measure }
 import ./sun { Sun }
 
@@ -154,7 +155,7 @@ pub fn Account.add_cell(
     @total(measure) == (old self).total(measure) + rules.cell_total(rows, suns, measure, x)
   }
 
-  proof rules.a_cell_balances(rows, suns, x)
+  proof rule_proofs.a_cell_balances(rows, suns, x)
   add(edit @cells, 1)
   if row.proposed[x] != row.existing[x] { add(edit @changed_cells, 1) }
   add(edit @before, light.before[x])

@@ -5,6 +5,7 @@
 import ./account { Effect, Report }
 import ./percent
 import ./row { Light, ParkId, ProposalId, Row, no_park }
+import ./rule_proofs
 import ./rules {
   City, cell_loss, cell_total, height, is_blocked, is_built_over, is_on_map, loss_in, loss_of,
   park_loss, park_total, rise, row_loss, row_total, step_into, sunward_column, sunward_rows,
@@ -290,9 +291,9 @@ proof fn suns_are_in_order(rows: [Row], sun: Sun, proposal: ProposalId, x: Int) 
 
   spec level = height(rows, :existing, x)
   spec culprit = rules.culprit(rows, sun, x)
-  rules.leaving_out_makes_no_new_block(rows, :without(proposal), sun, x, level)
+  rule_proofs.leaving_out_makes_no_new_block(rows, :without(proposal), sun, x, level)
   if rules.is_lost(rows, sun, x) and not is_built_over(rows, :proposed, x) {
-    rules.the_culprit_has_a_part(rows, sun, x)
+    rule_proofs.the_culprit_has_a_part(rows, sun, x)
     a_proposal_blocks_wherever_it_is_built(rows, culprit, :only(proposal), sun, x, level)
     a_proposal_blocks_wherever_it_is_built(rows, culprit, :without(proposal), sun, x, level)
   }

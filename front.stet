@@ -2,6 +2,7 @@
 
 import ./ray { Ray, Rays, open_sky }
 import ./row { Light, ProposalId, Row }
+import ./rule_proofs
 import ./rules
 import ./sun { Step, Sun, max_minutes }
 
@@ -53,7 +54,7 @@ pub inline fn Front.was_lit(self, row: Row, x: Size) -> Bool {
   proved require @is_at(row)
   claim result == rules.is_lit(@rows, :existing, @sun, x)
 
-  proof rules.shade_is_below_the_top(@rows, :existing, @sun, x, row.existing[x])
+  proof rule_proofs.shade_is_below_the_top(@rows, :existing, @sun, x, row.existing[x])
   @rays.at(x).before == row.existing[x]
 }
 
@@ -64,7 +65,7 @@ pub inline fn Front.is_lit(self, row: Row, x: Size) -> Bool {
   proved require @is_at(row)
   claim result == not rules.is_blocked(@rows, :proposed, @sun, x, row.proposed[x])
 
-  proof rules.shade_is_below_the_top(@rows, :proposed, @sun, x, row.proposed[x])
+  proof rule_proofs.shade_is_below_the_top(@rows, :proposed, @sun, x, row.proposed[x])
   @rays.at(x).after == row.proposed[x]
 }
 

@@ -4,6 +4,7 @@
 import ./account { Report, Share }
 import ./percent
 import ./row { ParkId, ProposalId, Row, no_park, no_proposal }
+import ./rule_proofs
 import ./rules { cell_total, has_a_part, height, is_lost, is_map, park_total, row_total }
 import ./sun { Sun }
 
@@ -150,7 +151,7 @@ proof fn rows_balance(rows: [Row], suns: [Sun], park: ParkId, end: Int) {
 
   if end > 0 {
     rows_balance(rows, suns, park, end - 1)
-    rules.a_cell_balances(rows, suns, end - 1)
+    rule_proofs.a_cell_balances(rows, suns, end - 1)
   }
 }
 
@@ -174,7 +175,7 @@ proof fn rows_gain_nothing(rows: [Row], suns: [Sun], park: ParkId, end: Int) {
     rows_gain_nothing(rows, suns, park, end - 1)
     if height(rows, :existing, end - 1) == height(rows, :proposed, end - 1) {
       prove every sun in suns { rules.gain_of(rows, sun, end - 1) == 0 } by {
-        rules.raising_never_unblocks(
+        rule_proofs.raising_never_unblocks(
           rows,
           :existing,
           rows,
@@ -222,7 +223,7 @@ proof fn row_charges_are_deserved(
   if row_total(rows, suns, park, :charged_to(proposal), end - 1) > 0 {
     row_charges_are_deserved(rows, suns, park, proposal, width, end - 1)
   } else if suns.first_where(sun => rules.charge(rows, proposal, sun, end - 1) > 0) is some(sun) {
-    rules.the_culprit_has_a_part(rows, sun, end - 1)
+    rule_proofs.the_culprit_has_a_part(rows, sun, end - 1)
     only_proposals_block(rows, sun, end - 1, height(rows, :existing, end - 1), width)
   }
 }

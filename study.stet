@@ -5,6 +5,7 @@ import ./account { Report }
 import ./beam_front { BeamFront }
 import ./ledger { Park }
 import ./row { Light, ParkId, ProposalId, Row, no_park }
+import ./rule_proofs
 import ./rules { cell_loss, park_loss, row_loss }
 import ./sun { Sun }
 import ./tally { Tally }
@@ -81,7 +82,7 @@ pub fn Study.add_row(
     // Leaving proposals out can't cost such a cell anything, and most cells are like that.
     if light.lost[x] == 0 and row.proposed[x] == row.existing[x] {
       prove every city: rules.City { cell_loss(rows, city, suns, x) == 0 } by {
-        rules.an_untouched_cell_loses_nothing(rows, city, suns, x)
+        rule_proofs.an_untouched_cell_loses_nothing(rows, city, suns, x)
       }
 
       continue

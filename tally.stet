@@ -3,6 +3,7 @@
 import ./account { Effect, Report, count_is_full }
 import ./beam { Beam, lists }
 import ./row { ParkId, ProposalId, Row, no_park }
+import ./rule_proofs
 import ./rules { loss_in }
 import ./sun { Sun }
 
@@ -60,7 +61,7 @@ pub fn Tally.add_sun(
     rules.is_lit(rows, city, sun, x)
       == (surface <= existing and rules.top(rows, city, sun, x) <= surface)
   } by {
-    rules.shade_is_below_the_top(rows, city, sun, x, rules.height(rows, city, x))
+    rule_proofs.shade_is_below_the_top(rows, city, sun, x, rules.height(rows, city, x))
   }
 
   if beam.before > existing { return }  // It's in shade today, so it has nothing to lose.
@@ -143,7 +144,7 @@ pub fn Tally.fill_in(
   prove every proposal: ProposalId {
     rules.park_total(rows, suns, report.park, :charged_to(proposal)) >= 0
   } by {
-    rules.charges_are_not_negative(rows, suns, report.park, proposal)
+    rule_proofs.charges_are_not_negative(rows, suns, report.park, proposal)
   }
 
   prove every proposal: ProposalId {
