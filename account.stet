@@ -78,20 +78,20 @@ pub spec fn Account.total(self, measure: Measure) -> Int {
 // Whether the report's figures and shares are those of all its park's cells in these rows.
 // Each proposal that's charged anything is listed once, and no other is.
 pub spec fn Report.is_right(self, rows: [Row], suns: [Sun]) -> Bool {
-  @cells == rules.park_total(rows, suns, @park, :cells)
-    and @changed_cells == rules.park_total(rows, suns, @park, :changed_cells)
-    and @before == rules.park_total(rows, suns, @park, :before)
-    and @after == rules.park_total(rows, suns, @park, :after)
-    and @lost == rules.park_total(rows, suns, @park, :lost)
-    and @gained == rules.park_total(rows, suns, @park, :gained)
+  @cells == rules.park_total(rows, :proposed, suns, @park, :cells)
+    and @changed_cells == rules.park_total(rows, :proposed, suns, @park, :changed_cells)
+    and @before == rules.park_total(rows, :proposed, suns, @park, :before)
+    and @after == rules.park_total(rows, :proposed, suns, @park, :after)
+    and @lost == rules.park_total(rows, :proposed, suns, @park, :lost)
+    and @gained == rules.park_total(rows, :proposed, suns, @park, :gained)
     and (every share in @shares {
-      share.lost == rules.park_total(rows, suns, @park, :charged_to(share.proposal))
+      share.lost == rules.park_total(rows, :proposed, suns, @park, :charged_to(share.proposal))
     })
     and @shares.sum(share => share.lost) == @lost
     and is_in_order(@shares)
     and has_right_percents(@shares)
     and every proposal: ProposalId {
-      is_charged = rules.park_total(rows, suns, @park, :charged_to(proposal)) > 0
+      is_charged = rules.park_total(rows, :proposed, suns, @park, :charged_to(proposal)) > 0
       @shares.count(share => share.proposal == proposal) == Int(is_charged)
     }
 }
@@ -117,10 +117,10 @@ pub spec fn figures_of(
   suns: [Sun],
 ) -> (Int, Int, Int) {
   (
-    rules.park_total(rows, suns, park, :charged_to(proposal)),
-    rules.park_loss(rows, :only(proposal), suns, park),
-    rules.park_loss(rows, :proposed, suns, park)
-      - rules.park_loss(rows, :without(proposal), suns, park),
+    rules.park_total(rows, :proposed, suns, park, :charged_to(proposal)),
+    rules.park_total(rows, :only(proposal), suns, park, :lost),
+    rules.park_total(rows, :proposed, suns, park, :lost)
+      - rules.park_total(rows, :without(proposal), suns, park, :lost),
   )
 }
 
@@ -152,7 +152,8 @@ pub fn Account.add_cell(
   proved require front.all_follow(fronts, suns, rows, row.existing.size)
   proved require rules.is_light_on(light, rows, suns, row.existing.size)
   claim every measure: Measure {
-    @total(measure) == (old self).total(measure) + rules.cell_total(rows, suns, measure, x)
+    @total(measure)
+      == (old self).total(measure) + rules.cell_total(rows, :proposed, suns, measure, x)
   }
 
   proof rule_proofs.a_cell_balances(rows, suns, x)
@@ -164,11 +165,11 @@ pub fn Account.add_cell(
 
   add(edit @lost, light.lost[x])
   for i, front in fronts {
-    invariant @shares.values().sum() == old @lost + rules.loss(rows, suns[..i], x)
+    invariant @shares.values().sum() == old @lost + rules.cell_loss(rows, :proposed, suns[..i], x)
     invariant every proposal: ProposalId {
       (@shares.get(proposal) else 0)
         == ((old @shares).get(proposal) else 0)
-          + rules.cell_total(rows, suns[..i], :charged_to(proposal), x)
+          + rules.cell_total(rows, :proposed, suns[..i], :charged_to(proposal), x)
     }
 
     if front.culprit(row, x) is some(proposal) and front.sun.minutes > 0 {

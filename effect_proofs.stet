@@ -7,8 +7,8 @@ import ./percent
 import ./row { Light, ParkId, ProposalId, Row, no_park }
 import ./rule_proofs
 import ./rules {
-  City, cell_loss, cell_total, height, is_blocked, is_built_over, is_on_map, loss_in, loss_of,
-  park_loss, park_total, rise, row_loss, row_total, step_into, sunward_column, sunward_rows,
+  City, cell_loss, cell_total, height, is_blocked, is_built_over, is_on_map, loss_from, park_total,
+  rise, row_total, step_into, sunward_column, sunward_rows,
 }
 import ./sun { Sun }
 
@@ -156,7 +156,7 @@ proof fn parks_lose_the_same(
 ) {
   require proposes(rows, city, other, width)
   decreases rows.size
-  claim park_loss(rows, city, suns, park) == park_total(other, suns, park, :lost)
+  claim park_total(rows, city, suns, park, :lost) == park_total(other, :proposed, suns, park, :lost)
 
   if rows.size > 0 {
     parks_lose_the_same(rows[..rows.size - 1], city, other[..other.size - 1], suns, park, width)
@@ -175,12 +175,13 @@ proof fn rows_lose_the_same(
 ) {
   require proposes(rows, city, other, width), rows.size > 0, end <= width
   decreases max(end, 0)
-  claim row_loss(rows, city, suns, park, end) == row_total(other, suns, park, :lost, end)
+  claim row_total(rows, city, suns, park, :lost, end)
+    == row_total(other, :proposed, suns, park, :lost, end)
 
   if end > 0 {
     rows_lose_the_same(rows, city, other, suns, park, width, end - 1)
     prove every sun in suns {
-      loss_in(rows, city, sun, end - 1) == loss_of(other, sun, end - 1)
+      loss_from(rows, city, sun, end - 1) == loss_from(other, :proposed, sun, end - 1)
     } by {
       rays_meet_the_same(rows, city, other, sun, end - 1, height(rows, :existing, end - 1), width)
       rays_meet_the_same(rows, city, other, sun, end - 1, height(rows, city, end - 1), width)
@@ -231,10 +232,10 @@ proof fn parks_are_in_order(
     every row in rows { is_not_lowered(row, park) }
   decreases rows.size
   claim are_in_order(
-    park_loss(rows, :proposed, suns, park),
-    park_loss(rows, :without(proposal), suns, park),
-    park_total(rows, suns, park, :charged_to(proposal)),
-    park_loss(rows, :only(proposal), suns, park),
+    park_total(rows, :proposed, suns, park, :lost),
+    park_total(rows, :without(proposal), suns, park, :lost),
+    park_total(rows, :proposed, suns, park, :charged_to(proposal)),
+    park_total(rows, :only(proposal), suns, park, :lost),
   )
 
   if rows.last() is some(row) {
@@ -248,10 +249,10 @@ proof fn rows_are_in_order(rows: [Row], suns: [Sun], park: ParkId, proposal: Pro
   require end <= rows[rows.size - 1].existing.size
   decreases max(end, 0)
   claim are_in_order(
-    row_loss(rows, :proposed, suns, park, end),
-    row_loss(rows, :without(proposal), suns, park, end),
-    row_total(rows, suns, park, :charged_to(proposal), end),
-    row_loss(rows, :only(proposal), suns, park, end),
+    row_total(rows, :proposed, suns, park, :lost, end),
+    row_total(rows, :without(proposal), suns, park, :lost, end),
+    row_total(rows, :proposed, suns, park, :charged_to(proposal), end),
+    row_total(rows, :only(proposal), suns, park, :lost, end),
   )
 
   if end > 0 {
@@ -269,7 +270,7 @@ proof fn cells_are_in_order(rows: [Row], suns: [Sun], proposal: ProposalId, x: I
   claim are_in_order(
     cell_loss(rows, :proposed, suns, x),
     cell_loss(rows, :without(proposal), suns, x),
-    cell_total(rows, suns, :charged_to(proposal), x),
+    cell_total(rows, :proposed, suns, :charged_to(proposal), x),
     cell_loss(rows, :only(proposal), suns, x),
   )
 
@@ -283,16 +284,16 @@ proof fn suns_are_in_order(rows: [Row], sun: Sun, proposal: ProposalId, x: Int) 
   require is_built_over(rows, :proposed, x)
     or height(rows, :proposed, x) == height(rows, :existing, x)
   claim are_in_order(
-    loss_in(rows, :proposed, sun, x),
-    loss_in(rows, :without(proposal), sun, x),
-    rules.charge(rows, proposal, sun, x),
-    loss_in(rows, :only(proposal), sun, x),
+    loss_from(rows, :proposed, sun, x),
+    loss_from(rows, :without(proposal), sun, x),
+    rules.charge_from(rows, :proposed, proposal, sun, x),
+    loss_from(rows, :only(proposal), sun, x),
   )
 
   spec level = height(rows, :existing, x)
-  spec culprit = rules.culprit(rows, sun, x)
+  spec culprit = rules.culprit(rows, :proposed, sun, x)
   rule_proofs.leaving_out_makes_no_new_block(rows, :without(proposal), sun, x, level)
-  if rules.is_lost(rows, sun, x) and not is_built_over(rows, :proposed, x) {
+  if rules.is_lost(rows, :proposed, sun, x) and not is_built_over(rows, :proposed, x) {
     rule_proofs.the_culprit_has_a_part(rows, sun, x)
     a_proposal_blocks_wherever_it_is_built(rows, culprit, :only(proposal), sun, x, level)
     a_proposal_blocks_wherever_it_is_built(rows, culprit, :without(proposal), sun, x, level)

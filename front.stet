@@ -26,7 +26,7 @@ pub type Front {
 spec fn is_over(ray: Ray, rows: [Row], sun: Sun, x: Int) -> Bool {
   ray.before == rules.top(rows, :existing, sun, x)
     and ray.after == rules.top(rows, :proposed, sun, x)
-    and ray.caster == rules.caster(rows, sun, x)
+    and ray.caster == rules.caster(rows, :proposed, sun, x)
 }
 
 // Whether this is the latest row.
@@ -73,8 +73,8 @@ pub inline fn Front.is_lit(self, row: Row, x: Size) -> Bool {
 pub fn Front.culprit(self, row: Row, x: Size) -> ProposalId? {
   require row.has_width(@width), x < @width
   proved require @is_at(row)
-  claim (result is not none) == rules.is_lost(@rows, @sun, x)
-  claim if result is some(proposal) { proposal == rules.culprit(@rows, @sun, x) }
+  claim (result is not none) == rules.is_lost(@rows, :proposed, @sun, x)
+  claim if result is some(proposal) { proposal == rules.culprit(@rows, :proposed, @sun, x) }
 
   if not @was_lit(row, x) { return none }
   if row.is_built_over(x) { return row.proposals[x] }
@@ -153,7 +153,7 @@ simd fn Front.add_light(self, row: Row, edit light: Light) {
     light.before[x] == (old light).before[x] + rules.light_from(@rows, :existing, @sun, x)
       and if not rules.is_built_over(@rows, :proposed, x) {
         light.after[x] == (old light).after[x] + rules.light_from(@rows, :proposed, @sun, x)
-          and light.lost[x] == (old light).lost[x] + rules.loss_of(@rows, @sun, x)
+          and light.lost[x] == (old light).lost[x] + rules.loss_from(@rows, :proposed, @sun, x)
       }
   }
 

@@ -59,7 +59,7 @@ pub spec fn Ledger.awaits(self, parks: [Park], first: Int) -> Bool {
 pub spec fn Ledger.is_up_to(self, rows: [Row], suns: [Sun]) -> Bool {
   every park, account in @accounts {
     every measure: Measure {
-      account.total(measure) == rules.park_total(rows, suns, park, measure)
+      account.total(measure) == rules.park_total(rows, :proposed, suns, park, measure)
     }
   }
 }
@@ -116,8 +116,8 @@ pub fn Ledger.add_row(
     invariant every id, account in @accounts {
       every measure: Measure {
         account.total(measure)
-          == rules.park_total(rows[..rows.size - 1], suns, id, measure)
-            + rules.row_total(rows, suns, id, measure, x)
+          == rules.park_total(rows[..rows.size - 1], :proposed, suns, id, measure)
+            + rules.row_total(rows, :proposed, suns, id, measure, x)
       }
     }
 

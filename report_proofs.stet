@@ -65,12 +65,13 @@ pub proof fn building_on_a_cell_takes_its_sunlight(rows: [Row], row: Row, suns: 
   require rows.last() == row, rules.is_well_formed(row, row.parks.size), x < row.parks.size
   require row.parks[x] != no_park, row.proposed[x] > row.existing[x]
 
-  spec today = cell_total(rows, suns, :before, x)
+  spec today = cell_total(rows, :proposed, suns, :before, x)
 
-  claim cell_total(rows, suns, :after, x) == 0 and cell_total(rows, suns, :gained, x) == 0
-  claim cell_total(rows, suns, :lost, x) == today
+  claim cell_total(rows, :proposed, suns, :after, x) == 0
+    and cell_total(rows, :proposed, suns, :gained, x) == 0
+  claim cell_total(rows, :proposed, suns, :lost, x) == today
   claim every proposal: ProposalId {
-    cell_total(rows, suns, :charged_to(proposal), x)
+    cell_total(rows, :proposed, suns, :charged_to(proposal), x)
       == if proposal == row.proposals[x] { today } else { 0 }
   }
 }
@@ -98,8 +99,9 @@ pub proof fn each_share_is_deserved(
 spec fn harms_in_row(rows: [Row], suns: [Sun], park: ParkId, proposal: Int, end: Int) -> Bool {
   row = rows.last() else return false
   any x in 0..end {
-    row.parks.get(x) == park
-      and any sun in suns { is_lost(rows, sun, x) and has_a_part(rows, proposal, sun, x) }
+    row.parks.get(x) == park and any sun in suns {
+      is_lost(rows, :proposed, sun, x) and has_a_part(rows, proposal, sun, x)
+    }
   }
 }
 
@@ -122,12 +124,12 @@ spec fn balances(
 proof fn parks_balance(rows: [Row], suns: [Sun], park: ParkId) {
   decreases rows.size
   claim balances(
-    park_total(rows, suns, park, :cells),
-    park_total(rows, suns, park, :changed_cells),
-    park_total(rows, suns, park, :before),
-    park_total(rows, suns, park, :after),
-    park_total(rows, suns, park, :lost),
-    park_total(rows, suns, park, :gained),
+    park_total(rows, :proposed, suns, park, :cells),
+    park_total(rows, :proposed, suns, park, :changed_cells),
+    park_total(rows, :proposed, suns, park, :before),
+    park_total(rows, :proposed, suns, park, :after),
+    park_total(rows, :proposed, suns, park, :lost),
+    park_total(rows, :proposed, suns, park, :gained),
     suns.sum(sun => sun.minutes),
   )
 
@@ -140,12 +142,12 @@ proof fn parks_balance(rows: [Row], suns: [Sun], park: ParkId) {
 proof fn rows_balance(rows: [Row], suns: [Sun], park: ParkId, end: Int) {
   decreases max(end, 0)
   claim balances(
-    row_total(rows, suns, park, :cells, end),
-    row_total(rows, suns, park, :changed_cells, end),
-    row_total(rows, suns, park, :before, end),
-    row_total(rows, suns, park, :after, end),
-    row_total(rows, suns, park, :lost, end),
-    row_total(rows, suns, park, :gained, end),
+    row_total(rows, :proposed, suns, park, :cells, end),
+    row_total(rows, :proposed, suns, park, :changed_cells, end),
+    row_total(rows, :proposed, suns, park, :before, end),
+    row_total(rows, :proposed, suns, park, :after, end),
+    row_total(rows, :proposed, suns, park, :lost, end),
+    row_total(rows, :proposed, suns, park, :gained, end),
     suns.sum(sun => sun.minutes),
   )
 
@@ -158,7 +160,7 @@ proof fn rows_balance(rows: [Row], suns: [Sun], park: ParkId, end: Int) {
 proof fn parks_gain_nothing(rows: [Row], suns: [Sun], park: ParkId) {
   require rules.is_raised(rows, :existing, rows, :proposed), park != no_park
   decreases rows.size
-  claim park_total(rows, suns, park, :gained) == 0
+  claim park_total(rows, :proposed, suns, park, :gained) == 0
 
   if rows.last() is some(row) {
     parks_gain_nothing(rows[..rows.size - 1], suns, park)
@@ -169,12 +171,12 @@ proof fn parks_gain_nothing(rows: [Row], suns: [Sun], park: ParkId) {
 proof fn rows_gain_nothing(rows: [Row], suns: [Sun], park: ParkId, end: Int) {
   require rules.is_raised(rows, :existing, rows, :proposed), park != no_park
   decreases max(end, 0)
-  claim row_total(rows, suns, park, :gained, end) == 0
+  claim row_total(rows, :proposed, suns, park, :gained, end) == 0
 
   if end > 0 {
     rows_gain_nothing(rows, suns, park, end - 1)
     if height(rows, :existing, end - 1) == height(rows, :proposed, end - 1) {
-      prove every sun in suns { rules.gain_of(rows, sun, end - 1) == 0 } by {
+      prove every sun in suns { rules.gain_from(rows, :proposed, sun, end - 1) == 0 } by {
         rule_proofs.raising_never_unblocks(
           rows,
           :existing,
@@ -196,12 +198,12 @@ proof fn park_charges_are_deserved(
   proposal: u32,
   width: Int,
 ) {
-  require is_map(rows, width), park_total(rows, suns, park, :charged_to(proposal)) > 0
+  require is_map(rows, width), park_total(rows, :proposed, suns, park, :charged_to(proposal)) > 0
   decreases rows.size
   claim proposal != no_proposal
   claim any y in 0..rows.size { harms_in_row(rows[..y + 1], suns, park, proposal, width) }
 
-  if park_total(rows[..rows.size - 1], suns, park, :charged_to(proposal)) > 0 {
+  if park_total(rows[..rows.size - 1], :proposed, suns, park, :charged_to(proposal)) > 0 {
     park_charges_are_deserved(rows[..rows.size - 1], suns, park, proposal, width)
   } else {
     row_charges_are_deserved(rows, suns, park, proposal, width, width)
@@ -216,13 +218,15 @@ proof fn row_charges_are_deserved(
   width: Int,
   end: Int,
 ) {
-  require is_map(rows, width), row_total(rows, suns, park, :charged_to(proposal), end) > 0
+  require is_map(rows, width),
+    row_total(rows, :proposed, suns, park, :charged_to(proposal), end) > 0
   decreases max(end, 0)
   claim proposal != no_proposal and harms_in_row(rows, suns, park, proposal, end)
 
-  if row_total(rows, suns, park, :charged_to(proposal), end - 1) > 0 {
+  if row_total(rows, :proposed, suns, park, :charged_to(proposal), end - 1) > 0 {
     row_charges_are_deserved(rows, suns, park, proposal, width, end - 1)
-  } else if suns.first_where(sun => rules.charge(rows, proposal, sun, end - 1) > 0) is some(sun) {
+  } else if suns.first_where(sun => rules.charge_from(rows, :proposed, proposal, sun, end - 1) > 0)
+      is some(sun) {
     rule_proofs.the_culprit_has_a_part(rows, sun, end - 1)
     only_proposals_block(rows, sun, end - 1, height(rows, :existing, end - 1), width)
   }

@@ -1,11 +1,10 @@
-// What follows from the definitions in rules.stet, for a cell or a ray. All of it is proved, so a
-// reader needn't trust it.
+// What follows from the definitions in rules.stet. All of it is proved, so none has to be trusted.
 
 import ./row { ParkId, ProposalId, Row }
 import ./rules {
-  City, caster, cell_loss, culprit, gain, has_a_part, height, is_blocked, is_blocked_by,
-  is_built_over, is_lit, is_lost, is_on_map, is_raised, loss, loss_in, loss_of, park_total, rise,
-  step_into, sunlight, sunward_column, sunward_rows, top,
+  City, caster, cell_gain, cell_light, cell_loss, culprit, has_a_part, height, is_blocked,
+  is_blocked_by, is_built_over, is_lit, is_lost, is_on_map, is_raised, loss_from, park_total, rise,
+  step_into, sunward_column, sunward_rows, top,
 }
 import ./sun { Sun, max_height }
 
@@ -23,7 +22,7 @@ pub proof fn raising_never_adds_sunlight(
   require is_raised(low, low_city, high, high_city),
     height(low, low_city, x) == height(high, high_city, x)
   require if is_built_over(low, low_city, x) { is_built_over(high, high_city, x) }
-  claim sunlight(high, high_city, suns, x) <= sunlight(low, low_city, suns, x)
+  claim cell_light(high, high_city, suns, x) <= cell_light(low, low_city, suns, x)
 
   prove every sun in suns {
     if is_lit(high, high_city, sun, x) { is_lit(low, low_city, sun, x) }
@@ -60,8 +59,8 @@ pub proof fn raising_never_unblocks(
 
 // A proposal is only charged for a loss that it has a part in.
 pub proof fn the_culprit_has_a_part(rows: [Row], sun: Sun, x: Int) {
-  require is_lost(rows, sun, x)
-  claim has_a_part(rows, culprit(rows, sun, x), sun, x)
+  require is_lost(rows, :proposed, sun, x)
+  claim has_a_part(rows, culprit(rows, :proposed, sun, x), sun, x)
 
   shade_is_below_the_top(rows, :existing, sun, x, height(rows, :existing, x))
   the_caster_blocks(rows, sun, x, height(rows, :existing, x))
@@ -70,7 +69,7 @@ pub proof fn the_culprit_has_a_part(rows: [Row], sun: Sun, x: Int) {
 proof fn the_caster_blocks(rows: [Row], sun: Sun, x: Int, level: Int) {
   decreases (rows.size, max(step_into(rows, sun, x) + 1, 0))
   claim if top(rows, :existing, sun, x) <= level < top(rows, :proposed, sun, x) {
-    is_blocked_by(rows, caster(rows, sun, x), sun, x, level)
+    is_blocked_by(rows, caster(rows, :proposed, sun, x), sun, x, level)
   }
 
   if is_on_map(rows, x) {
@@ -102,10 +101,13 @@ pub proof fn shade_is_below_the_top(rows: [Row], city: City, sun: Sun, x: Int, l
 // If a cell keeps its height and its sunlight, it keeps that sunlight whichever proposals are left
 // out. So the code needn't look at it.
 pub proof fn an_untouched_cell_loses_nothing(rows: [Row], city: City, suns: [Sun], x: Int) {
-  require height(rows, :proposed, x) == height(rows, :existing, x), loss(rows, suns, x) == 0
+  require height(rows, :proposed, x) == height(rows, :existing, x),
+    cell_loss(rows, :proposed, suns, x) == 0
   claim cell_loss(rows, city, suns, x) == 0
 
-  prove every sun in suns { loss_in(rows, city, sun, x) <= loss_of(rows, sun, x) } by {
+  prove every sun in suns {
+    loss_from(rows, city, sun, x) <= loss_from(rows, :proposed, sun, x)
+  } by {
     leaving_out_makes_no_new_block(rows, city, sun, x, height(rows, :existing, x))
   }
 }
@@ -129,8 +131,10 @@ pub proof fn leaving_out_makes_no_new_block(rows: [Row], city: City, sun: Sun, x
 
 // So the code can work out what's gained from the other three, and needn't add it up.
 pub proof fn a_cell_balances(rows: [Row], suns: [Sun], x: Int) {
-  claim sunlight(rows, :proposed, suns, x)
-    == sunlight(rows, :existing, suns, x) - loss(rows, suns, x) + gain(rows, suns, x)
+  claim cell_light(rows, :proposed, suns, x)
+    == cell_light(rows, :existing, suns, x)
+      - cell_loss(rows, :proposed, suns, x)
+      + cell_gain(rows, :proposed, suns, x)
 }
 
 pub proof fn charges_are_not_negative(
@@ -140,7 +144,7 @@ pub proof fn charges_are_not_negative(
   proposal: ProposalId,
 ) {
   decreases rows.size
-  claim park_total(rows, suns, park, :charged_to(proposal)) >= 0
+  claim park_total(rows, :proposed, suns, park, :charged_to(proposal)) >= 0
 
   if rows.last() is some(row) {
     charges_are_not_negative(rows[..rows.size - 1], suns, park, proposal)

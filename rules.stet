@@ -1,8 +1,17 @@
-// What it means for a cell to be lit, for claims to use. It looks back from a cell toward the sun,
-// and knows nothing of fronts. Each function takes all the rows so far, and is about the last one.
+// The terms that the claims use, which a reader has to trust. They look back from a cell toward the
+// sun, and know nothing of fronts. Each takes all the rows so far, and is about the last one.
+//
+// A function that takes a city answers as if that city were the one proposed. Minutes are named by
+// how much they cover: `loss_from` is one sun's on a cell, `cell_loss` is all the suns' on a cell,
+// and `row_total` and `park_total` add up a park's cells.
+//
+// The other definitions are a ray's steps in sun.stet, what makes a report right in account.stet,
+// and the rounding of percentages in percent.stet.
 
 import ./row { Light, ParkId, ProposalId, Row, no_park, no_proposal }
 import ./sun { Sun, max_height }
+
+// ---- The map
 
 // In the last two, some proposals are left out, which keeps their cells at their existing heights.
 pub type City = existing | proposed | only(ProposalId) | without(ProposalId)
@@ -57,6 +66,20 @@ pub spec fn is_built_over(rows: [Row], city: City, x: Int) -> Bool {
     and height(rows, city, x) > height(rows, :existing, x)
 }
 
+// Whether the second map has the first one's shape, and is nowhere lower.
+pub spec fn is_raised(low: [Row], low_city: City, high: [Row], high_city: City) -> Bool {
+  decreases low.size
+  claim if result { low.size == high.size }
+
+  if low.size == 0 or high.size == 0 { return low.size == high.size }
+  width = low[low.size - 1].existing.size
+  high[high.size - 1].existing.size == width
+    and (every x in 0..width { height(low, low_city, x) <= height(high, high_city, x) })
+    and is_raised(low[..low.size - 1], low_city, high[..high.size - 1], high_city)
+}
+
+// ---- Whether a sun reaches a cell
+
 // The number of the step by which a ray enters the cell.
 pub spec fn step_into(rows: [Row], sun: Sun, x: Int) -> Int {
   row = rows.last() else return 0
@@ -102,130 +125,11 @@ pub spec fn is_lit(rows: [Row], city: City, sun: Sun, x: Int) -> Bool {
   not is_built_over(rows, city, x) and not is_blocked(rows, city, sun, x, height(rows, city, x))
 }
 
-pub spec fn is_lost(rows: [Row], sun: Sun, x: Int) -> Bool {
-  is_lit(rows, :existing, sun, x) and not is_lit(rows, :proposed, sun, x)
+pub spec fn is_lost(rows: [Row], city: City, sun: Sun, x: Int) -> Bool {
+  is_lit(rows, :existing, sun, x) and not is_lit(rows, city, sun, x)
 }
 
-pub spec fn light_from(rows: [Row], city: City, sun: Sun, x: Int) -> Int {
-  if is_lit(rows, city, sun, x) { sun.minutes } else { 0 }
-}
-
-pub spec fn loss_of(rows: [Row], sun: Sun, x: Int) -> Int {
-  if is_lost(rows, sun, x) { sun.minutes } else { 0 }
-}
-
-pub spec fn gain_of(rows: [Row], sun: Sun, x: Int) -> Int {
-  if is_lit(rows, :existing, sun, x) { 0 } else { light_from(rows, :proposed, sun, x) }
-}
-
-pub spec fn sunlight(rows: [Row], city: City, suns: [Sun], x: Int) -> Int {
-  suns.sum(sun => light_from(rows, city, sun, x))
-}
-
-pub spec fn loss(rows: [Row], suns: [Sun], x: Int) -> Int { suns.sum(sun => loss_of(rows, sun, x)) }
-
-pub spec fn gain(rows: [Row], suns: [Sun], x: Int) -> Int { suns.sum(sun => gain_of(rows, sun, x)) }
-
-pub spec fn is_light_on(light: Light, rows: [Row], suns: [Sun], width: Int) -> Bool {
-  light.before.size == width
-    and light.after.size == width
-    and light.lost.size == width
-    and every x in 0..width {
-      light.before[x] == sunlight(rows, :existing, suns, x)
-        and light.after[x] == sunlight(rows, :proposed, suns, x)
-        and light.lost[x] == loss(rows, suns, x)
-    }
-}
-
-// The height above which a cell has sunlight.
-pub spec fn top(rows: [Row], city: City, sun: Sun, x: Int) -> Int {
-  decreases (rows.size, max(step_into(rows, sun, x) + 1, 0))
-
-  if not is_on_map(rows, x) { return -max_height }
-  source = top(sunward_rows(rows, sun, x), city, sun, sunward_column(rows, sun, x))
-  max(source - rise(rows, sun, x), height(rows, city, x))
-}
-
-// The proposal of the cell that the proposed top comes from, or of the nearest one in a tie.
-pub spec fn caster(rows: [Row], sun: Sun, x: Int) -> Int {
-  decreases (rows.size, max(step_into(rows, sun, x) + 1, 0))
-
-  if not is_on_map(rows, x) { return no_proposal }
-  if top(rows, :proposed, sun, x) == height(rows, :proposed, x) { return proposal_at(rows, x) }
-
-  caster(sunward_rows(rows, sun, x), sun, sunward_column(rows, sun, x))
-}
-
-// The proposal that's charged if a cell loses a sun.
-pub spec fn culprit(rows: [Row], sun: Sun, x: Int) -> Int {
-  if is_built_over(rows, :proposed, x) { return proposal_at(rows, x) }
-
-  if top(rows, :proposed, sun, x) > height(rows, :existing, x) {
-    caster(rows, sun, x)
-  } else {
-    proposal_at(rows, x)
-  }
-}
-
-// Something that's added up over a park.
-pub type Measure = cells | changed_cells | before | after | lost | gained | charged_to(ProposalId)
-
-pub spec fn charge(rows: [Row], proposal: Int, sun: Sun, x: Int) -> Int {
-  if culprit(rows, sun, x) == proposal { loss_of(rows, sun, x) } else { 0 }
-}
-
-pub spec fn cell_total(rows: [Row], suns: [Sun], measure: Measure, x: Int) -> Int {
-  match measure {
-    :cells => 1
-    :changed_cells => Int(height(rows, :proposed, x) != height(rows, :existing, x))
-    :before => sunlight(rows, :existing, suns, x)
-    :after => sunlight(rows, :proposed, suns, x)
-    :lost => loss(rows, suns, x)
-    :gained => gain(rows, suns, x)
-    :charged_to(proposal) => suns.sum(sun => charge(rows, proposal, sun, x))
-  }
-}
-
-// The total of a park's cells in the last row, up to but not including column `end`.
-pub spec fn row_total(rows: [Row], suns: [Sun], park: ParkId, measure: Measure, end: Int) -> Int {
-  decreases max(end, 0)
-
-  row = rows.last() else return 0
-  if end <= 0 { return 0 }
-  cell = if row.parks.get(end - 1) == park { cell_total(rows, suns, measure, end - 1) } else { 0 }
-  row_total(rows, suns, park, measure, end - 1) + cell
-}
-
-pub spec fn park_total(rows: [Row], suns: [Sun], park: ParkId, measure: Measure) -> Int {
-  row = rows.last() else return 0
-  park_total(rows[..rows.size - 1], suns, park, measure)
-    + row_total(rows, suns, park, measure, row.parks.size)
-}
-
-// What a cell would lose of one sun, if this city were the one proposed.
-pub spec fn loss_in(rows: [Row], city: City, sun: Sun, x: Int) -> Int {
-  if is_lit(rows, :existing, sun, x) and not is_lit(rows, city, sun, x) { sun.minutes } else { 0 }
-}
-
-pub spec fn cell_loss(rows: [Row], city: City, suns: [Sun], x: Int) -> Int {
-  suns.sum(sun => loss_in(rows, city, sun, x))
-}
-
-// The same for a park's cells in the last row, up to but not including column `end`.
-pub spec fn row_loss(rows: [Row], city: City, suns: [Sun], park: ParkId, end: Int) -> Int {
-  decreases max(end, 0)
-
-  row = rows.last() else return 0
-  if end <= 0 { return 0 }
-  cell = if row.parks.get(end - 1) == park { cell_loss(rows, city, suns, end - 1) } else { 0 }
-  row_loss(rows, city, suns, park, end - 1) + cell
-}
-
-pub spec fn park_loss(rows: [Row], city: City, suns: [Sun], park: ParkId) -> Int {
-  row = rows.last() else return 0
-  park_loss(rows[..rows.size - 1], city, suns, park)
-    + row_loss(rows, city, suns, park, row.parks.size)
-}
+// ---- Who takes a sun from a cell
 
 // Whether a cell that the proposal raises stands between the sun and the point at height `level`.
 pub spec fn is_blocked_by(rows: [Row], proposal: Int, sun: Sun, x: Int, level: Int) -> Bool {
@@ -253,14 +157,122 @@ pub spec fn has_a_part(rows: [Row], proposal: Int, sun: Sun, x: Int) -> Bool {
       and height(rows, :proposed, x) < height(rows, :existing, x))
 }
 
-// Whether the second map has the first one's shape, and is nowhere lower.
-pub spec fn is_raised(low: [Row], low_city: City, high: [Row], high_city: City) -> Bool {
-  decreases low.size
-  claim if result { low.size == high.size }
+// The height above which a cell has sunlight.
+pub spec fn top(rows: [Row], city: City, sun: Sun, x: Int) -> Int {
+  decreases (rows.size, max(step_into(rows, sun, x) + 1, 0))
 
-  if low.size == 0 or high.size == 0 { return low.size == high.size }
-  width = low[low.size - 1].existing.size
-  high[high.size - 1].existing.size == width
-    and (every x in 0..width { height(low, low_city, x) <= height(high, high_city, x) })
-    and is_raised(low[..low.size - 1], low_city, high[..high.size - 1], high_city)
+  if not is_on_map(rows, x) { return -max_height }
+  source = top(sunward_rows(rows, sun, x), city, sun, sunward_column(rows, sun, x))
+  max(source - rise(rows, sun, x), height(rows, city, x))
+}
+
+// The proposal of the cell that the top comes from, or of the nearest one in a tie.
+pub spec fn caster(rows: [Row], city: City, sun: Sun, x: Int) -> Int {
+  decreases (rows.size, max(step_into(rows, sun, x) + 1, 0))
+
+  if not is_on_map(rows, x) { return no_proposal }
+  if top(rows, city, sun, x) == height(rows, city, x) { return proposal_at(rows, x) }
+
+  caster(sunward_rows(rows, sun, x), city, sun, sunward_column(rows, sun, x))
+}
+
+// The proposal that's charged if a cell loses a sun.
+pub spec fn culprit(rows: [Row], city: City, sun: Sun, x: Int) -> Int {
+  if is_built_over(rows, city, x) { return proposal_at(rows, x) }
+
+  if top(rows, city, sun, x) > height(rows, :existing, x) {
+    caster(rows, city, sun, x)
+  } else {
+    proposal_at(rows, x)
+  }
+}
+
+// ---- Minutes
+
+pub spec fn light_from(rows: [Row], city: City, sun: Sun, x: Int) -> Int {
+  if is_lit(rows, city, sun, x) { sun.minutes } else { 0 }
+}
+
+pub spec fn loss_from(rows: [Row], city: City, sun: Sun, x: Int) -> Int {
+  if is_lost(rows, city, sun, x) { sun.minutes } else { 0 }
+}
+
+pub spec fn gain_from(rows: [Row], city: City, sun: Sun, x: Int) -> Int {
+  if is_lit(rows, :existing, sun, x) { 0 } else { light_from(rows, city, sun, x) }
+}
+
+pub spec fn charge_from(rows: [Row], city: City, proposal: Int, sun: Sun, x: Int) -> Int {
+  if culprit(rows, city, sun, x) == proposal { loss_from(rows, city, sun, x) } else { 0 }
+}
+
+pub spec fn cell_light(rows: [Row], city: City, suns: [Sun], x: Int) -> Int {
+  suns.sum(sun => light_from(rows, city, sun, x))
+}
+
+pub spec fn cell_loss(rows: [Row], city: City, suns: [Sun], x: Int) -> Int {
+  suns.sum(sun => loss_from(rows, city, sun, x))
+}
+
+pub spec fn cell_gain(rows: [Row], city: City, suns: [Sun], x: Int) -> Int {
+  suns.sum(sun => gain_from(rows, city, sun, x))
+}
+
+pub spec fn is_light_on(light: Light, rows: [Row], suns: [Sun], width: Int) -> Bool {
+  light.before.size == width
+    and light.after.size == width
+    and light.lost.size == width
+    and every x in 0..width {
+      light.before[x] == cell_light(rows, :existing, suns, x)
+        and light.after[x] == cell_light(rows, :proposed, suns, x)
+        and light.lost[x] == cell_loss(rows, :proposed, suns, x)
+    }
+}
+
+// Something that's added up over a park.
+pub type Measure = cells | changed_cells | before | after | lost | gained | charged_to(ProposalId)
+
+pub spec fn cell_total(rows: [Row], city: City, suns: [Sun], measure: Measure, x: Int) -> Int {
+  match measure {
+    :cells => 1
+    :changed_cells => Int(height(rows, city, x) != height(rows, :existing, x))
+    :before => cell_light(rows, :existing, suns, x)
+    :after => cell_light(rows, city, suns, x)
+    :lost => cell_loss(rows, city, suns, x)
+    :gained => cell_gain(rows, city, suns, x)
+    :charged_to(proposal) => suns.sum(sun => charge_from(rows, city, proposal, sun, x))
+  }
+}
+
+// The total of a park's cells in the last row, up to but not including column `end`.
+pub spec fn row_total(
+  rows: [Row],
+  city: City,
+  suns: [Sun],
+  park: ParkId,
+  measure: Measure,
+  end: Int,
+) -> Int {
+  decreases max(end, 0)
+
+  row = rows.last() else return 0
+  if end <= 0 { return 0 }
+  cell = if row.parks.get(end - 1) == park {
+    cell_total(rows, city, suns, measure, end - 1)
+  } else {
+    0
+  }
+
+  row_total(rows, city, suns, park, measure, end - 1) + cell
+}
+
+pub spec fn park_total(
+  rows: [Row],
+  city: City,
+  suns: [Sun],
+  park: ParkId,
+  measure: Measure,
+) -> Int {
+  row = rows.last() else return 0
+  park_total(rows[..rows.size - 1], city, suns, park, measure)
+    + row_total(rows, city, suns, park, measure, row.parks.size)
 }

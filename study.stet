@@ -6,7 +6,7 @@ import ./beam_front { BeamFront }
 import ./ledger { Park }
 import ./row { Light, ParkId, ProposalId, Row, no_park }
 import ./rule_proofs
-import ./rules { cell_loss, park_loss, row_loss }
+import ./rules { cell_loss, park_total, row_total }
 import ./sun { Sun }
 import ./tally { Tally }
 
@@ -67,13 +67,13 @@ pub fn Study.add_row(
     invariant every id, tally in @tallies {
       every proposal: ProposalId {
         tally.alone(proposal)
-            == park_loss(earlier, :only(proposal), suns, id)
-              + row_loss(rows, :only(proposal), suns, id, x)
+            == park_total(earlier, :only(proposal), suns, id, :lost)
+              + row_total(rows, :only(proposal), suns, id, :lost, x)
           and tally.spared(proposal)
-            == park_loss(earlier, :proposed, suns, id)
-              + row_loss(rows, :proposed, suns, id, x)
-              - park_loss(earlier, :without(proposal), suns, id)
-              - row_loss(rows, :without(proposal), suns, id, x)
+            == park_total(earlier, :proposed, suns, id, :lost)
+              + row_total(rows, :proposed, suns, id, :lost, x)
+              - park_total(earlier, :without(proposal), suns, id, :lost)
+              - row_total(rows, :without(proposal), suns, id, :lost, x)
       }
     }
 

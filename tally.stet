@@ -4,7 +4,7 @@ import ./account { Effect, Report, count_is_full }
 import ./beam { Beam, lists }
 import ./row { ParkId, ProposalId, Row, no_park }
 import ./rule_proofs
-import ./rules { loss_in }
+import ./rules { loss_from }
 import ./sun { Sun }
 
 data Figures { share: Int = 0, alone: Int = 0, spared: Int = 0 }
@@ -22,10 +22,10 @@ pub spec fn Tally.spared(self, proposal: ProposalId) -> Int {
 // Whether it holds the totals of the park's cells in these rows.
 pub spec fn Tally.is_up_to(self, rows: [Row], suns: [Sun], park: ParkId) -> Bool {
   every proposal: ProposalId {
-    @alone(proposal) == rules.park_loss(rows, :only(proposal), suns, park)
+    @alone(proposal) == rules.park_total(rows, :only(proposal), suns, park, :lost)
       and @spared(proposal)
-        == rules.park_loss(rows, :proposed, suns, park)
-          - rules.park_loss(rows, :without(proposal), suns, park)
+        == rules.park_total(rows, :proposed, suns, park, :lost)
+          - rules.park_total(rows, :without(proposal), suns, park, :lost)
   }
 }
 
@@ -48,11 +48,11 @@ pub fn Tally.add_sun(
   proved require rows.last() == row, x < row.parks.size, row.parks[x] != no_park
   proved require beam.is_over(rows, sun, x)
   claim every proposal: ProposalId {
-    @alone(proposal) == (old self).alone(proposal) + loss_in(rows, :only(proposal), sun, x)
+    @alone(proposal) == (old self).alone(proposal) + loss_from(rows, :only(proposal), sun, x)
       and @spared(proposal)
         == (old self).spared(proposal)
-          + loss_in(rows, :proposed, sun, x)
-          - loss_in(rows, :without(proposal), sun, x)
+          + loss_from(rows, :proposed, sun, x)
+          - loss_from(rows, :without(proposal), sun, x)
   }
 
   (existing, proposed) = (row.existing[x], row.proposed[x])
@@ -71,16 +71,16 @@ pub fn Tally.add_sun(
   // A proposal that the beam doesn't list takes nothing alone, and leaving it out spares nothing.
   prove every proposal: ProposalId {
     lists(beam.tops, proposal)
-      or (loss_in(rows, :only(proposal), sun, x) == 0
-        and loss_in(rows, :without(proposal), sun, x) == lost)
+      or (loss_from(rows, :only(proposal), sun, x) == 0
+        and loss_from(rows, :without(proposal), sun, x) == lost)
   }
 
   for i, tops in beam.tops {
     invariant every proposal: ProposalId {
       if lists(beam.tops[..i], proposal) {
-        @alone(proposal) == (old self).alone(proposal) + loss_in(rows, :only(proposal), sun, x)
+        @alone(proposal) == (old self).alone(proposal) + loss_from(rows, :only(proposal), sun, x)
           and @spared(proposal)
-            == (old self).spared(proposal) + lost - loss_in(rows, :without(proposal), sun, x)
+            == (old self).spared(proposal) + lost - loss_from(rows, :without(proposal), sun, x)
       } else {
         @alone(proposal) == (old self).alone(proposal)
           and @spared(proposal) == (old self).spared(proposal)
@@ -132,7 +132,7 @@ pub fn Tally.fill_in(
         and figures.spared == tally.spared(proposal)
         and figures.share
           == if report.shares[..i].any(done => done.proposal == proposal) {
-            rules.park_total(rows, suns, report.park, :charged_to(proposal))
+            rules.park_total(rows, :proposed, suns, report.park, :charged_to(proposal))
           } else {
             0
           }
@@ -142,7 +142,7 @@ pub fn Tally.fill_in(
   }
 
   prove every proposal: ProposalId {
-    rules.park_total(rows, suns, report.park, :charged_to(proposal)) >= 0
+    rules.park_total(rows, :proposed, suns, report.park, :charged_to(proposal)) >= 0
   } by {
     rule_proofs.charges_are_not_negative(rows, suns, report.park, proposal)
   }
