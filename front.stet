@@ -58,9 +58,9 @@ pub inline fn Front.was_lit(self, row: Row, x: Size) -> Bool {
   @rays.at(x).before == row.existing[x]
 }
 
-// The same once the proposals are built, at the cell's new surface. If it's built over, that's a
-// roof, and the park under it gets nothing.
-pub inline fn Front.is_lit(self, row: Row, x: Size) -> Bool {
+// Whether it reaches the cell's surface once the proposals are built. That doesn't make the cell
+// lit if it's built over, since the surface is then a roof, and the park under it gets nothing.
+pub inline fn Front.reaches_new_surface(self, row: Row, x: Size) -> Bool {
   require row.has_width(@width), x < @width
   proved require @is_at(row)
   claim result == not rules.is_blocked(@rows, :proposed, @sun, x, row.proposed[x])
@@ -78,7 +78,7 @@ pub fn Front.culprit(self, row: Row, x: Size) -> ProposalId? {
 
   if not @was_lit(row, x) { return none }
   if row.is_built_over(x) { return row.proposals[x] }
-  if @is_lit(row, x) { return none }
+  if @reaches_new_surface(row, x) { return none }
 
   // A shadow that passes under today's surface only matters because the cell itself is lowered.
   ray = @rays.at(x)
@@ -160,10 +160,10 @@ simd fn Front.add_light(self, row: Row, edit light: Light) {
   // These sums can't wrap, as a sweep has at most a year of minutes. A guard would slow the loop.
   minutes = @sun.minutes
   for x in 0..@width {
-    (was_lit, is_lit) = (@was_lit(row, x), @is_lit(row, x))
+    (was_lit, is_reached) = (@was_lit(row, x), @reaches_new_surface(row, x))
     light.before[x] +%= if was_lit { minutes } else { 0 }
-    light.after[x] +%= if is_lit { minutes } else { 0 }
-    light.lost[x] +%= if was_lit and not is_lit { minutes } else { 0 }
+    light.after[x] +%= if is_reached { minutes } else { 0 }
+    light.lost[x] +%= if was_lit and not is_reached { minutes } else { 0 }
   }
 }
 

@@ -11,8 +11,8 @@ fn shade(sun: Sun, picture: [Str]) -> List<Text> {
 
     var drawn = ""
     for x, cell in line.bytes {
-      expect front.was_lit(row, x) == front.is_lit(row, x)
-      drawn.push_char(if front.is_lit(row, x) { Char(cell) } else { '#' })
+      expect front.was_lit(row, x) == front.reaches_new_surface(row, x)
+      drawn.push_char(if front.reaches_new_surface(row, x) { Char(cell) } else { '#' })
     }
 
     shaded.push(drawn)
