@@ -172,8 +172,8 @@ pub fn Account.add_cell(
           + rules.cell_total(rows, :proposed, suns[..i], :charged_to(proposal), x)
     }
 
-    if front.culprit(row, x) is some(proposal) and front.sun.minutes > 0 {
-      add(edit @shares.get_or_insert(proposal, 0), front.sun.minutes)
+    if front.culprit(row, x) is some(proposal) and front.course.sun.minutes > 0 {
+      add(edit @shares.get_or_insert(proposal, 0), front.course.sun.minutes)
     }
   }
 }

@@ -27,7 +27,7 @@ pub spec fn Study.is_up_to(self, rows: [Row], suns: [Sun], width: Int) -> Bool {
 
 spec fn all_follow(fronts: [BeamFront], suns: [Sun], rows: [Row], width: Int) -> Bool {
   fronts.size == suns.size and every i, front in fronts {
-    front.sun == suns[i] and front.rows == rows and front.beams.size == width
+    front.course.sun == suns[i] and front.rows == rows and front.beams.size == width
   }
 }
 
@@ -126,7 +126,9 @@ fn add_cell(
           - cell_loss(rows, :without(proposal), suns, x)
   }
 
-  for front in fronts { tally.add_sun(front.beams[x], front.sun, row, x, rows) }
+  for front in fronts {
+    tally.add_sun(front.beams[x], front.course.sun, row, x, rows)
+  }
 }
 
 // Closes the tallies of the parks that have been passed, and puts their effects in their reports.

@@ -48,7 +48,7 @@ pub fn Sun.is_sideways(self) -> Bool { @columns.abs() > @rows }
 // Returns the step by which a ray enters row number `n`. If the sun is sideways, `n` instead counts
 // the columns from the sunward edge.
 pub fn Sun.step(self, n: Size) -> Step {
-  claim result.is_diagonal == @is_diagonal_at(n) and result.fall == @fall_at(n)
+  claim @has_step(n, result)
 
   length = max(@columns.abs(), @rows)
   if length == 0 { return Step { is_diagonal: false, fall: max_fall } }  // It's straight overhead.
@@ -97,6 +97,11 @@ pub spec fn Sun.fall_at(self, n: Int) -> Int {
 
   length = max(@columns.abs(), @rows)
   if length == 0 { max_fall } else { min(exact_portion(@drop, n, length), max_fall) }
+}
+
+// Whether this is step number `n` of the sun's rays.
+pub spec fn Sun.has_step(self, n: Int, step: Step) -> Bool {
+  step.is_diagonal == @is_diagonal_at(n) and step.fall == @fall_at(n)
 }
 
 // How many of the `count` steps that end with number `n` are diagonal.
