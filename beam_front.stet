@@ -34,6 +34,28 @@ pub fn BeamFront.advance(edit self, row: Row, y: Size) {
   }
 }
 
+// Whether there's a front for each sun, and all have been carried over these rows.
+pub spec fn all_follow(fronts: [BeamFront], suns: [Sun], rows: [Row], width: Int) -> Bool {
+  fronts.size == suns.size and every i, front in fronts {
+    front.course.sun == suns[i] and front.rows == rows and front.beams.size == width
+  }
+}
+
+// Carries every sun's beams onto the next row, which is row number `y`.
+pub fn advance_all(
+  edit fronts: [BeamFront],
+  row: Row,
+  y: Size,
+  suns: ProofOnly<List<Sun>>,
+  rows: ProofOnly<List<Row>>,
+) {
+  proved require row.has_width(row.existing.size), y == rows.size
+  proved require all_follow(fronts, suns, rows, row.existing.size)
+  claim all_follow(fronts, suns, rows + [row], row.existing.size)
+
+  fronts.parallel_each((_, edit front) => front.advance(row, y))
+}
+
 fn BeamFront.carry_forward(edit self, row: Row, step: Step) {
   require row.has_width(@beams.size)
   proved require not @course.sun.is_sideways()

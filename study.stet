@@ -21,14 +21,8 @@ pub spec fn Study.is_open(self, park: ParkId) -> Bool { @tallies.has(park) }
 
 // Whether the fronts have been carried over these rows, and each tally holds its park's totals.
 pub spec fn Study.is_up_to(self, rows: [Row], suns: [Sun], width: Int) -> Bool {
-  all_follow(@fronts, suns, rows, width)
+  beam_front.all_follow(@fronts, suns, rows, width)
     and every park, tally in @tallies { tally.is_up_to(rows, suns, park) }
-}
-
-spec fn all_follow(fronts: [BeamFront], suns: [Sun], rows: [Row], width: Int) -> Bool {
-  fronts.size == suns.size and every i, front in fronts {
-    front.course.sun == suns[i] and front.rows == rows and front.beams.size == width
-  }
 }
 
 pub fn Study.new(width: Size, suns: [Sun], parks: [Park]) -> Study {
@@ -60,7 +54,7 @@ pub fn Study.add_row(
   claim every id: ParkId { @is_open(id) == (old self).is_open(id) }
 
   prove rows == earlier + [row]
-  advance_all(edit @fronts, row, y, suns, proof_only(earlier))
+  beam_front.advance_all(edit @fronts, row, y, suns, proof_only(earlier))
 
   for x, park in row.parks {
     invariant every id: ParkId { @tallies.has(id) == (old @tallies).has(id) }
@@ -93,20 +87,6 @@ pub fn Study.add_row(
   }
 }
 
-fn advance_all(
-  edit fronts: [BeamFront],
-  row: Row,
-  y: Size,
-  suns: ProofOnly<List<Sun>>,
-  rows: ProofOnly<List<Row>>,
-) {
-  proved require row.has_width(row.existing.size), y == rows.size
-  proved require all_follow(fronts, suns, rows, row.existing.size)
-  claim all_follow(fronts, suns, rows + [row], row.existing.size)
-
-  fronts.parallel_each((_, edit front) => front.advance(row, y))
-}
-
 // Adds the cell in column `x` of the row that the fronts have just reached.
 fn add_cell(
   edit tally: Tally,
@@ -117,7 +97,8 @@ fn add_cell(
   rows: ProofOnly<List<Row>>,
 ) {
   proved require rows.last() == row, row.has_width(row.existing.size), x < row.existing.size
-  proved require row.parks[x] != no_park, all_follow(fronts, suns, rows, row.existing.size)
+  proved require row.parks[x] != no_park,
+    beam_front.all_follow(fronts, suns, rows, row.existing.size)
   claim every proposal: ProposalId {
     tally.alone(proposal) == (old tally).alone(proposal) + cell_loss(rows, :only(proposal), suns, x)
       and tally.spared(proposal)
