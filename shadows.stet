@@ -2,11 +2,11 @@
 // rows to it in order, starting from the sunward side.
 
 import ./account { Report, count_is_full }
+import ./effects_sweep { EffectsSweep }
 import ./front { Front }
 import ./ledger { Ledger, Park, has_distinct_ids }
 import ./row { Light, ParkId, Row, no_park }
 import ./rules
-import ./study { Study }
 import ./sun { Sun, max_minutes }
 
 // Why a Mapper couldn't be made.
@@ -58,8 +58,8 @@ pub type Mapper {
   width: Size,
   fronts: List<Front>,
   ledger: Ledger,
-  // There's only a study if the caller asked for effects.
-  study: Study? = none,
+  // There's only one if the caller asked for effects.
+  effects: EffectsSweep? = none,
   rows_done: Size = 0,
   // The suns, the parks and all the rows so far, which only proofs see.
   suns: ProofOnly<List<Sun>>,
@@ -70,13 +70,13 @@ pub type Mapper {
   claim front.all_follow(@fronts, @suns, @rows, @width)
   claim rules.is_map(@rows, @width) and has_distinct_ids(@parks)
   claim @ledger.is_up_to(@rows, @suns) and @ledger.awaits(@parks, @rows_done)
-  claim if @study is some(study) {
-    study.is_up_to(@rows, @suns, @width)
-      and every id: ParkId { study.is_open(id) == @ledger.is_open(id) }
+  claim if @effects is some(effects) {
+    effects.is_up_to(@rows, @suns, @width)
+      and every id: ParkId { effects.is_open(id) == @ledger.is_open(id) }
   }
 
 // Whether the caller asked for effects.
-spec fn Mapper.has_effects(self) -> Bool { @study is not none }
+spec fn Mapper.has_effects(self) -> Bool { @effects is not none }
 
 // Begins a sweep over a map that's `width` cells wide. Nothing outside the map casts a shadow.
 export fn Mapper.new(width: Size, suns: [Sun], parks: [Park]) -> Mapper fails SetupError {
@@ -121,7 +121,7 @@ export fn Mapper.with_effects(width: Size, suns: [Sun], parks: [Park]) -> Mapper
       and result.has_effects()
   }
 
-  Mapper { ..Mapper(width, suns, parks), study: Study(width, suns, parks) }
+  Mapper { ..Mapper(width, suns, parks), effects: EffectsSweep(width, suns, parks) }
 }
 
 spec fn Mapper.accepts(self, row: Row) -> Bool {
@@ -181,9 +181,9 @@ export fn Mapper.push(edit self, row: Row) -> Output fails RowError {
 
   @ledger.add_row(row, light, @fronts, @suns, @rows)
   var passed = @ledger.close_row(y, @suns, @rows)
-  if edit @study is some(study) {
-    study.add_row(row, y, light, @suns, @rows)
-    study.close(edit passed, @suns, @rows)
+  if edit @effects is some(effects) {
+    effects.add_row(row, y, light, @suns, @rows)
+    effects.close(edit passed, @suns, @rows)
   }
 
   @rows_done = Size.of(y + 1) else count_is_full()

@@ -10,33 +10,33 @@ import ./rules { cell_loss, park_total, row_total }
 import ./sun { Sun }
 import ./tally { Tally }
 
-pub type Study {
+pub type EffectsSweep {
   fronts: List<BeamFront>,
   // A tally for each park that the sweep hasn't passed yet.
   tallies: Map<ParkId, Tally>,
 }
   claim not @tallies.has(no_park)
 
-pub spec fn Study.is_open(self, park: ParkId) -> Bool { @tallies.has(park) }
+pub spec fn EffectsSweep.is_open(self, park: ParkId) -> Bool { @tallies.has(park) }
 
 // Whether the fronts have been carried over these rows, and each tally holds its park's totals.
-pub spec fn Study.is_up_to(self, rows: [Row], suns: [Sun], width: Int) -> Bool {
+pub spec fn EffectsSweep.is_up_to(self, rows: [Row], suns: [Sun], width: Int) -> Bool {
   beam_front.all_follow(@fronts, suns, rows, width)
     and every park, tally in @tallies { tally.is_up_to(rows, suns, park) }
 }
 
-pub fn Study.new(width: Size, suns: [Sun], parks: [Park]) -> Study {
+pub fn EffectsSweep.new(width: Size, suns: [Sun], parks: [Park]) -> EffectsSweep {
   claim result.is_up_to([], suns, width)
   claim every id: ParkId { result.is_open(id) == parks.any(park => park.id == id) }
 
-  Study {
+  EffectsSweep {
     fronts: suns.map(sun => BeamFront(sun, width)),
     tallies: Map.of(parks, park => (park.id, Tally())),
   }
 }
 
 // Takes row number `y`, with the light that it gets, and adds its cells to their parks.
-pub fn Study.add_row(
+pub fn EffectsSweep.add_row(
   edit self,
   row: Row,
   y: Size,
@@ -113,7 +113,7 @@ fn add_cell(
 }
 
 // Closes the tallies of the parks that have been passed, and puts their effects in their reports.
-pub fn Study.close(
+pub fn EffectsSweep.close(
   edit self,
   edit reports: [Report],
   suns: ProofOnly<List<Sun>>,
