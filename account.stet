@@ -1,5 +1,6 @@
 // One park's sunlight, added up cell by cell, and who takes it.
 
+import ./count { add_to }
 import ./front { Front }
 import ./percent { Loss, Percent, is_rounding, percents_of }
 import ./row { Light, ParkId, ProposalId, Row }
@@ -157,13 +158,13 @@ pub fn Account.add_cell(
   }
 
   proof rule_proofs.a_cell_balances(rows, suns, x)
-  add(edit @cells, 1)
-  if row.proposed[x] != row.existing[x] { add(edit @changed_cells, 1) }
-  add(edit @before, light.before[x])
-  add(edit @after, light.after[x])
+  add_to(edit @cells, 1)
+  if row.proposed[x] != row.existing[x] { add_to(edit @changed_cells, 1) }
+  add_to(edit @before, light.before[x])
+  add_to(edit @after, light.after[x])
   if light.lost[x] == 0 { return }
 
-  add(edit @lost, light.lost[x])
+  add_to(edit @lost, light.lost[x])
   for i, front in fronts {
     invariant @shares.values().sum() == old @lost + rules.cell_loss(rows, :proposed, suns[..i], x)
     invariant every proposal: ProposalId {
@@ -173,17 +174,10 @@ pub fn Account.add_cell(
     }
 
     if front.culprit(row, x) is some(proposal) and front.course.sun.minutes > 0 {
-      add(edit @shares.get_or_insert(proposal, 0), front.course.sun.minutes)
+      add_to(edit @shares.get_or_insert(proposal, 0), front.course.sun.minutes)
     }
   }
 }
-
-inline fn add(edit total: Int, amount: u32) {
-  total = total.checked_add(amount) else count_is_full()
-}
-
-// The library's only panic. It takes a park of 17 trillion cells, or a map of 2^56 rows.
-pub fn count_is_full() -> never { panic("a count is too large for 64 bits") }
 
 pub fn Account.report(self, park: ParkId) -> Report {
   claim result.park == park and result.shares.sum(share => share.lost) == result.lost

@@ -1,7 +1,8 @@
 // Turns the rows of a city's height map into minutes of sunlight. Make a `Mapper`, and push the
 // rows to it in order, starting from the sunward side.
 
-import ./account { Report, count_is_full }
+import ./account { Report }
+import ./count { count_is_full }
 import ./effects_sweep { EffectsSweep }
 import ./front { Front }
 import ./ledger { Ledger, Park, has_distinct_ids }

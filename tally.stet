@@ -1,7 +1,8 @@
 // What each proposal would take from one park alone, and what leaving it out would spare.
 
-import ./account { Effect, Report, count_is_full }
+import ./account { Effect, Report }
 import ./beam { Beam, lists }
+import ./count { add_to }
 import ./row { ParkId, ProposalId, Row, no_park }
 import ./rule_proofs
 import ./rules { loss_from }
@@ -108,8 +109,8 @@ fn Tally.add(edit self, proposal: ProposalId, alone: Int, spared: Int) {
   }
 
   edit figures = @figures.get_or_insert(proposal, Figures {})
-  figures.alone = figures.alone.checked_add(alone) else count_is_full()
-  figures.spared = figures.spared.checked_add(spared) else count_is_full()
+  add_to(edit figures.alone, alone)
+  add_to(edit figures.spared, spared)
 }
 
 // Lists the effects in the park's report, each with the share that the report gives it.
