@@ -1,6 +1,6 @@
 // What each proposal would take from one park alone, and what leaving it out would spare.
 
-import ./account { Effect, Report }
+import ./account { Effect, Report, Share }
 import ./beam { Beam, lists }
 import ./count { add_to }
 import ./row { ParkId, ProposalId, Row, no_park }
@@ -8,11 +8,10 @@ import ./rule_proofs
 import ./rules { loss_from }
 import ./sun { Sun }
 
-data Figures { share: Int = 0, alone: Int = 0, spared: Int = 0 }
+data Figures { alone: Int = 0, spared: Int = 0 }
 
-// Only lists the proposals whose shadows have reached the park. Shares are filled in at the end.
+// Only lists the proposals whose shadows have reached the park.
 pub type Tally { figures: Map<ProposalId, Figures> = Map() }
-  claim every _, figures in @figures { figures.share == 0 }
 
 pub spec fn Tally.alone(self, proposal: ProposalId) -> Int { @figures.get(proposal)?.alone else 0 }
 
@@ -124,67 +123,75 @@ pub fn Tally.fill_in(
   claim identical(report, Report { ..old report, effects: report.effects })
   claim report.has_right_effects(rows, suns)
 
-  spec tally = self
-  var all = @figures
-  for i, share in report.shares {
-    invariant every proposal: ProposalId {
-      figures = all.get(proposal) else Figures {}
-      figures.alone == tally.alone(proposal)
-        and figures.spared == tally.spared(proposal)
-        and figures.share
-          == if report.shares[..i].any(done => done.proposal == proposal) {
-            rules.park_total(rows, :proposed, suns, report.park, :charged_to(proposal))
-          } else {
-            0
-          }
-    }
-
-    all.get_or_insert(share.proposal, Figures {}).share = share.lost
-  }
-
   prove every proposal: ProposalId {
     rules.park_total(rows, :proposed, suns, report.park, :charged_to(proposal)) >= 0
   } by {
     rule_proofs.charges_are_not_negative(rows, suns, report.park, proposal)
   }
 
-  prove every proposal: ProposalId {
-    figures = all.get(proposal) else Figures {}
-    (figures.share, figures.alone, figures.spared)
-      == account.figures_of(proposal, report.park, rows, suns)
-  }
-
-  report.effects = listed(all)
+  report.effects = effects_of(@figures, report.shares)
 }
 
-// Leaves out the proposals whose figures are all 0, and puts the others in order.
-fn listed(all: Map<ProposalId, Figures>) -> List<Effect> {
-  claim every effect in result {
-    all.get(effect.proposal)
-      == Figures { share: effect.share, alone: effect.alone, spared: effect.spared }
-  }
-
+// Lists the proposals that have a share or a figure that isn't 0, in the order of their numbers.
+fn effects_of(take all: Map<ProposalId, Figures>, shares: [Share]) -> List<Effect> {
+  proved require every proposal: ProposalId { count_in(shares, proposal) <= 1 }
+  claim every effect in result { is_from(effect, old all, shares) }
   claim every i in 1..result.size { result[i - 1].proposal < result[i].proposal }
   claim every proposal: ProposalId {
     result.count(effect => effect.proposal == proposal)
-      == Int((all.get(proposal) else Figures {}) != Figures {})
+      == Int(count_in(shares, proposal) > 0 or figures_in(old all, proposal) != Figures {})
   }
 
   var effects = List<Effect>()
-  for proposal, figures in all {
-    invariant every other: ProposalId {
-      effects.count(effect => effect.proposal == other)
-        == Int(not _rest.has(other) and (all.get(other) else Figures {}) != Figures {})
+  for i, share in shares {
+    invariant every effect in effects { is_from(effect, old all, shares) }
+    invariant every proposal: ProposalId {
+      done = count_in(shares[..i], proposal)
+      effects.count(effect => effect.proposal == proposal) == done
+        and all.get(proposal) == if done > 0 { none } else { (old all).get(proposal) }
     }
 
-    if figures == Figures {} { continue }
-    effects.push(Effect {
-      proposal,
-      share: figures.share,
-      alone: figures.alone,
-      spared: figures.spared,
-    })
+    prove count_in(shares, share.proposal) <= 1
+    prove count_in(shares[..i], share.proposal) == 0
+    figures = all.swap_remove(share.proposal) else Figures {}
+    effects.push(figures.effect(share.proposal, share.lost))
+  }
+
+  // The proposals that are left are charged nothing.
+  for proposal, figures in all {
+    invariant every effect in effects { is_from(effect, old all, shares) }
+    invariant every other: ProposalId {
+      effects.count(effect => effect.proposal == other)
+        == count_in(shares, other)
+          + Int(not _rest.has(other) and figures_in(all, other) != Figures {})
+    }
+
+    if figures != Figures {} { effects.push(figures.effect(proposal, 0)) }
   }
 
   effects.sorted_by(effect => effect.proposal)
+}
+
+fn Figures.effect(self, proposal: ProposalId, share: Int) -> Effect {
+  Effect { proposal, share, alone: @alone, spared: @spared }
+}
+
+spec fn count_in(shares: [Share], proposal: ProposalId) -> Int {
+  shares.count(share => share.proposal == proposal)
+}
+
+spec fn figures_in(all: Map<ProposalId, Figures>, proposal: ProposalId) -> Figures {
+  all.get(proposal) else Figures {}
+}
+
+// Whether the effect has its proposal's figures, and its share, or 0 if it has none.
+spec fn is_from(effect: Effect, all: Map<ProposalId, Figures>, shares: [Share]) -> Bool {
+  figures_in(all, effect.proposal) == Figures { alone: effect.alone, spared: effect.spared }
+    and if count_in(shares, effect.proposal) == 0 {
+      effect.share == 0
+    } else {
+      any share in shares {
+        share.proposal == effect.proposal and share.lost == effect.share
+      }
+    }
 }
