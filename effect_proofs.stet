@@ -75,7 +75,6 @@ pub proof fn spared_is_what_a_separate_run_keeps(
 
   claim effect_in(report, proposal).spared == report.lost - separate.lost
 
-  parks_lose_the_same(rows, :proposed, rows, suns, report.park, width)
   parks_lose_the_same(rows, :without(proposal), other, suns, report.park, width)
 }
 

@@ -140,8 +140,6 @@ pub fn EffectsSweep.close(
         == ((old @tallies).has(id) and not (old reports)[..i].any(report => report.park == id))
     }
 
-    invariant every j in i..reports.size { identical(reports[j], (old reports)[j]) }
-
     spec id = reports[i].park
     prove (old reports).count(report => report.park == id) <= 1
     tally = @tallies.swap_remove(reports[i].park) else panic("a park is only reported once")

@@ -85,6 +85,7 @@ pub proof fn there_is_one_rounding(losses: [Int], a: [Int], b: [Int]) {
   prove every i in 0..losses.size {
     every j in 0..losses.size { a[i] <= b[i] or a[j] >= b[j] }
   } by {
+    // Here `a` keeps the point with share i, and `b` keeps it with share j.
     prove keeps_its_point(losses, a, i, j) and keeps_its_point(losses, b, j, i)
   }
 
