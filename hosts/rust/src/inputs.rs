@@ -46,6 +46,12 @@ impl Inputs {
         Ok(cells(&parks.read(y)?, u32::from_le_bytes))
     }
 
+    /// Fails if any file has been written to, by every sign that there is. It reads the whole map.
+    pub fn check_unchanged(&mut self) -> io::Result<()> {
+        self.check_times()?;
+        self.check_cells()
+    }
+
     /// Fails if a file's size or time shows that it has been written to.
     pub fn check_times(&self) -> io::Result<()> {
         for input in &self.layers {
@@ -58,7 +64,7 @@ impl Inputs {
     }
 
     /// Makes a whole pass over each file, in place of any that's unfinished.
-    pub fn check_cells(&mut self) -> io::Result<()> {
+    fn check_cells(&mut self) -> io::Result<()> {
         for input in &mut self.layers {
             input.pass = Pass::default();
             (0..self.rows).try_for_each(|y| input.read(y).map(drop))?;
