@@ -1,5 +1,9 @@
 //! The map that a run reads. It's too large to copy, so the run reads it from the files that it opened, and
 //! fails if one of them is written to. Otherwise its figures could be of a map that never existed.
+//!
+//! There are two signs of a write. A file's *stamp* is its size and modification time, which are quick to
+//! check. Not every write changes those, so each pass over a file also has to find the checksum that it had at
+//! the start.
 use crate::folder::{Folder, Place};
 use crate::raster::{cells, Raster};
 use std::hash::{DefaultHasher, Hash, Hasher};
@@ -14,107 +18,148 @@ pub struct Inputs {
 }
 
 impl Inputs {
+    /// Opens the four files and reads them through, which fixes the map that every later pass has to find.
     pub fn open(folder: &Folder, width: u32) -> io::Result<Inputs> {
-        let open = |name| Input::open(folder.place(name), width);
-        let layers =
+        let open = |name| Source::open(folder.place(name), width);
+        let sources =
             [open("existing.i32")?, open("proposed.i32")?, open("proposals.u32")?, open("parks.u32")?];
-        let rows = layers[0].raster.rows;
-        if layers.iter().any(|input| input.raster.rows != rows) {
+        let rows = sources[0].raster.rows;
+        if sources.iter().any(|source| source.raster.rows != rows) {
             return Err(io::Error::other("the four rasters aren't the same size"));
         }
 
-        // This first pass fixes the map that every later one has to find.
-        let mut inputs = Inputs { layers, rows };
-        inputs.check_cells()?;
-        Ok(inputs)
+        let [existing, proposed, proposals, parks] = sources;
+        let layers =
+            [Input::new(existing)?, Input::new(proposed)?, Input::new(proposals)?, Input::new(parks)?];
+        Ok(Inputs { layers, rows })
     }
 
-    /// Reads a row of the map. A pass has to read each row once, in any order.
-    pub fn row(&mut self, y: u64) -> io::Result<Row> {
-        let [existing, proposed, proposals, parks] = &mut self.layers;
-        Ok(Row {
-            existing: cells(&existing.read(y)?, i32::from_le_bytes),
-            proposed: cells(&proposed.read(y)?, i32::from_le_bytes),
-            proposals: cells(&proposals.read(y)?, u32::from_le_bytes),
-            parks: cells(&parks.read(y)?, u32::from_le_bytes),
+    /// Reads the map in an order that has each row once, and gives each with its number. Only the last row shows
+    /// whether a file's checksum has changed, and then an error takes its place. So trust none until the end.
+    pub fn checked_rows<'a>(
+        &'a mut self,
+        order: impl Iterator<Item = u64> + 'a,
+    ) -> impl Iterator<Item = io::Result<(u64, Row)>> + 'a {
+        let [mut existing, mut proposed, mut proposals, mut parks] = self.layers.each_mut().map(Pass::new);
+        order.map(move |y| {
+            let row = Row {
+                existing: cells(&existing.read(y)?, i32::from_le_bytes),
+                proposed: cells(&proposed.read(y)?, i32::from_le_bytes),
+                proposals: cells(&proposals.read(y)?, u32::from_le_bytes),
+                parks: cells(&parks.read(y)?, u32::from_le_bytes),
+            };
+
+            Ok((y, row))
         })
     }
 
-    /// The same, for a pass over just the parks.
-    pub fn parks(&mut self, y: u64) -> io::Result<Vec<u32>> {
+    /// The same for just the parks, without the rows' numbers.
+    pub fn checked_parks<'a>(
+        &'a mut self,
+        order: impl Iterator<Item = u64> + 'a,
+    ) -> impl Iterator<Item = io::Result<Vec<u32>>> + 'a {
         let [.., parks] = &mut self.layers;
-        Ok(cells(&parks.read(y)?, u32::from_le_bytes))
+        let mut pass = Pass::new(parks);
+        order.map(move |y| Ok(cells(&pass.read(y)?, u32::from_le_bytes)))
     }
 
-    /// Fails if any file has been written to, by every sign that there is. It reads the whole map.
+    /// Fails if a file's size or modification time has changed.
+    pub fn check_stamps(&self) -> io::Result<()> {
+        self.layers.iter().try_for_each(|input| input.source.check_stamp())
+    }
+
+    /// Fails if a file's stamp or its checksum has changed. It reads the whole map.
     pub fn check_unchanged(&mut self) -> io::Result<()> {
-        self.check_times()?;
-        self.check_cells()
-    }
-
-    /// Fails if a file's size or time shows that it has been written to.
-    pub fn check_times(&self) -> io::Result<()> {
-        for input in &self.layers {
-            if input.raster.stamp()? != input.first_stamp {
-                return Err(input.written_to());
-            }
-        }
-
-        Ok(())
-    }
-
-    /// Makes a whole pass over each file, in place of any that's unfinished.
-    fn check_cells(&mut self) -> io::Result<()> {
+        self.check_stamps()?;
         for input in &mut self.layers {
-            input.pass = Pass::default();
-            (0..self.rows).try_for_each(|y| input.read(y).map(drop))?;
+            let checksum = input.source.read_checksum()?;
+            input.check_checksum(checksum)?;
         }
 
         Ok(())
     }
 }
 
-/// Not every write changes a file's time, so each pass also has to have the first one's checksum.
-struct Input {
+/// A file that's open, with the stamp that it had then.
+struct Source {
     place: Place,
     raster: Raster,
     first_stamp: (u64, SystemTime),
-    first_checksum: Option<u64>,
-    pass: Pass,
 }
 
-#[derive(Default)]
-struct Pass {
-    rows: u64,
-    checksum: u64,
-}
-
-impl Input {
-    fn open(place: Place, width: u32) -> io::Result<Input> {
+impl Source {
+    fn open(place: Place, width: u32) -> io::Result<Source> {
         let raster = Raster::open(&place, width)?;
-        Ok(Input { first_stamp: raster.stamp()?, first_checksum: None, pass: Pass::default(), place, raster })
+        Ok(Source { first_stamp: raster.stamp()?, place, raster })
     }
 
     fn read(&mut self, y: u64) -> io::Result<Vec<u8>> {
-        let bytes = match self.raster.read(y) {
-            Err(error) if error.kind() == ErrorKind::UnexpectedEof => return Err(self.written_to()),
-            other => other?,
-        };
+        match self.raster.read(y) {
+            Err(error) if error.kind() == ErrorKind::UnexpectedEof => Err(self.written_to()),
+            other => other,
+        }
+    }
 
-        self.pass.checksum ^= checksum(y, &bytes);
-        self.pass.rows += 1;
-        if self.pass.rows == self.raster.rows {
-            let Pass { checksum, .. } = std::mem::take(&mut self.pass);
-            if checksum != *self.first_checksum.get_or_insert(checksum) {
-                return Err(self.written_to());
-            }
+    /// A file's checksum is the same in whichever order its rows are read.
+    fn read_checksum(&mut self) -> io::Result<u64> {
+        (0..self.raster.rows).try_fold(0, |so_far, y| Ok(so_far ^ checksum(y, &self.read(y)?)))
+    }
+
+    fn check_stamp(&self) -> io::Result<()> {
+        if self.raster.stamp()? != self.first_stamp {
+            return Err(self.written_to());
         }
 
-        Ok(bytes)
+        Ok(())
     }
 
     fn written_to(&self) -> io::Error {
         self.place.named(io::Error::other("was written to during the run"))
+    }
+}
+
+/// A file that has been read through once, with the checksum that it had then.
+struct Input {
+    source: Source,
+    first_checksum: u64,
+}
+
+impl Input {
+    fn new(mut source: Source) -> io::Result<Input> {
+        Ok(Input { first_checksum: source.read_checksum()?, source })
+    }
+
+    fn check_checksum(&self, checksum: u64) -> io::Result<()> {
+        if checksum != self.first_checksum {
+            return Err(self.source.written_to());
+        }
+
+        Ok(())
+    }
+}
+
+/// One reading of each of a file's rows, in any order.
+struct Pass<'a> {
+    input: &'a mut Input,
+    rows_left: u64,
+    checksum: u64,
+}
+
+impl Pass<'_> {
+    fn new(input: &mut Input) -> Pass<'_> {
+        Pass { rows_left: input.source.raster.rows, checksum: 0, input }
+    }
+
+    /// Reads a row. If it's the last, this also checks the whole pass.
+    fn read(&mut self, y: u64) -> io::Result<Vec<u8>> {
+        let bytes = self.input.source.read(y)?;
+        self.checksum ^= checksum(y, &bytes);
+        self.rows_left -= 1;
+        if self.rows_left == 0 {
+            self.input.check_checksum(self.checksum)?;
+        }
+
+        Ok(bytes)
     }
 }
 

@@ -38,7 +38,7 @@ fn run(args: &Args) -> Result<()> {
 
     // Syncing can take seconds, so the last look at the inputs comes after it.
     outputs.sync()?;
-    inputs.check_times()?;
+    inputs.check_stamps()?;
 
     // This comes first, so that neither the rasters nor the next run wait for whoever reads the CSV.
     outputs.publish()?;

@@ -39,8 +39,9 @@ fn sweep(
     let order = (0..rows).map(|n| if edge == Edge::North { n } else { rows - 1 - n });
     let new_mapper = if args.has_effects { Mapper::with_effects } else { Mapper::new };
     let mut mapper = new_mapper(args.width as usize, suns, &list_parks(inputs, order.clone())?)?;
-    for y in order {
-        let output = mapper.push(&inputs.row(y)?).map_err(|error| format!("row {y}: {error}"))?;
+    for row in inputs.checked_rows(order) {
+        let (y, row) = row?;
+        let output = mapper.push(&row).map_err(|error| format!("row {y}: {error}"))?;
         outputs.add(y, &output.light)?;
         for report in &output.passed {
             parks.entry(report.park).or_default().add(report);
@@ -53,8 +54,8 @@ fn sweep(
 /// Finds each park's last row, in the order of a sweep.
 fn list_parks(inputs: &mut Inputs, order: impl Iterator<Item = u64>) -> io::Result<Vec<Park>> {
     let mut last_rows = BTreeMap::new();
-    for (n, y) in order.enumerate() {
-        let mut ids = inputs.parks(y)?;
+    for (n, ids) in inputs.checked_parks(order).enumerate() {
+        let mut ids = ids?;
         ids.dedup();
         last_rows.extend(ids.into_iter().filter(|&id| id != 0).map(|id| (id, n)));
     }
