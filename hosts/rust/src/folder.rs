@@ -1,7 +1,7 @@
 //! The folder that a run works in. Its path may come to mean another, if a link is repointed or folders are
 //! renamed. So the path is followed just once, to make it the working directory, and then only shown in errors.
 use std::path::{Path, PathBuf};
-use std::{env, io};
+use std::{env, fs, io};
 
 pub struct Folder {
     shown: PathBuf,
@@ -28,6 +28,14 @@ pub struct Place {
 impl Place {
     pub fn named(&self, error: io::Error) -> io::Error {
         named(&self.shown, error)
+    }
+
+    /// Removes the file, if it's there.
+    pub fn remove(&self) -> io::Result<()> {
+        match fs::remove_file(self) {
+            Err(error) if error.kind() != io::ErrorKind::NotFound => Err(self.named(error)),
+            _ => Ok(()),
+        }
     }
 
     /// Returns the path that leads here now, for a user who has to find the file.

@@ -5,9 +5,11 @@ mod folder;
 mod inputs;
 mod outputs;
 mod raster;
+mod results;
 mod solar;
 mod sweeps;
 mod totals;
+mod turn;
 
 use args::Args;
 use folder::Folder;
