@@ -65,6 +65,7 @@ pub fn Tally.add_sun(
   }
 
   if beam.before > existing { return }  // It's in shade today, so it has nothing to lose.
+  if beam.tops.is_empty() { return }    // Most beams list no proposal, and this is quicker.
 
   lost = loss(beam.after, proposed, existing, sun)
 
