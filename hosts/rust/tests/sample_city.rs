@@ -1,4 +1,4 @@
-//! Runs the job on a strip of the sample city that's 20 km wide, which is the largest map that's tested.
+//! Runs the job on the sample city: README.md's example, and a strip that's the largest map to be tested.
 mod common;
 mod model;
 
@@ -8,22 +8,38 @@ use model::{args, City};
 use std::collections::BTreeSet;
 use std::{ffi::OsStr, fs, os::unix::ffi::OsStrExt, path::Path, path::PathBuf};
 
+/// The strip is 20 km wide.
 const WIDTH: usize = 20_000;
 
 /// The sample city's streets are one park, of millions of cells.
 const STREETS: i32 = 1;
 
-fn sample_city(name: impl AsRef<Path>, rows: usize) -> PathBuf {
+fn sample_city(name: impl AsRef<Path>, width: usize, rows: usize) -> PathBuf {
     let folder = folder_of(name, &Files::new());
     fs::remove_dir(&folder).unwrap(); // The example has to make it.
-    run_example("sample_city", &[folder.as_ref(), WIDTH.to_string().as_ref(), rows.to_string().as_ref()]);
+    run_example("sample_city", &[folder.as_ref(), width.to_string().as_ref(), rows.to_string().as_ref()]);
     folder
+}
+
+#[test]
+fn the_readmes_example_prints_what_it_shows() {
+    let readme = include_str!("../../../README.md");
+    assert!(readme.contains("--example sample_city target/city 400 800\n"));
+    let folder = sample_city("readme", 400, 800);
+
+    // It shows the whole of the first CSV, and the heading and three lines of the second.
+    for (args, count) in [("400 1000 51.5 80", usize::MAX), ("400 1000 51.5 80 --effects", 4)] {
+        assert!(readme.contains(&format!("cargo run --release target/city {args}\n")));
+        let csv = run(&folder, args).unwrap();
+        let block: String = csv.lines().take(count).map(|line| format!("    {line}\n")).collect();
+        assert!(readme.contains(&format!("\n\n{block}\n")), "README.md doesn't show\n{block}");
+    }
 }
 
 /// This is one test, since the strip takes seconds to run and 280 MB of disk.
 #[test]
 fn the_strips_figures_add_up_and_are_the_models_with_or_without_effects() {
-    let folder = sample_city("strip", 500);
+    let folder = sample_city("strip", WIDTH, 500);
     let csv = run(&folder, args(WIDTH)).unwrap();
     let parks: Vec<_> = csv.lines().skip(1).map(ParkLine::parse).collect();
     check_sums(&parks);
@@ -34,8 +50,8 @@ fn the_strips_figures_add_up_and_are_the_models_with_or_without_effects() {
 
 #[test]
 fn the_sample_city_can_be_written_to_a_folder_whose_name_isnt_utf_8() {
-    let latin = sample_city(OsStr::from_bytes(b"sample_Z\xfcrich"), 1);
-    let plain = sample_city("sample_Zurich", 2);
+    let latin = sample_city(OsStr::from_bytes(b"sample_Z\xfcrich"), WIDTH, 1);
+    let plain = sample_city("sample_Zurich", WIDTH, 2);
     assert!(read_cells(&latin, "existing.i32") == read_cells(&plain, "existing.i32")[..WIDTH]);
 }
 
