@@ -37,37 +37,49 @@ None.
     of 2027. Day 366 is the day after 365.
 
 ## Other rules
-- Where new shadows overlap, each minute is charged to the proposal whose shadow stands highest over
-  the cell, and in a tie to the nearer one.
+### The library
+- Of two new shadows that stand equally high over a cell, the nearer proposal's is charged.
 - Each percentage is rounded down, and the points that are left go to the shares with the largest
   remainders, one each. In a tie, the proposal with the lower number gets the point, so equal shares
-  may differ by one.
-- The sample job's percentages are of the whole day's loss, and are rounded once, by the same rule.
-- Sunlight that a demolition gives back never offsets a loss. It's reported apart, as `gained`.
+  may differ by one. A share of 0 percent is still listed.
+- `percents_of` only takes shares that are above 0, and in a tie favors the one that's listed first.
 - A proposal is all the cells with its number, however many buildings they make. Any number of
   proposals may shade the same cell.
-- With effects, memory may grow with the proposals whose shadows overlap or reach an open park, but
-  not with the rows. On the 6,000 by 4,000 sample city, the job takes at most ten times as long.
-- A ray may pass between cells that touch only at a corner.
-- Each cell is flat, so a slope is a flight of steps.
 - A ray that just grazes a surface lights it.
-- A cell that changes height and isn't built over is measured at its new surface, even a roof.
+- A cell that's built over still casts a shadow from its new height, and counts in `cells` and
+  `changed_cells`. Any other cell that changes height is measured at its new surface, even a roof.
 - A cell that's lowered into shade is charged to its own proposal, unless a new shadow would have
   covered its old surface too.
-- A cell belongs to at most one park and one proposal. A listed park with no cells is reported as zeros.
+- Where a park's own cells are lowered, `spared` may be more than the share, or negative.
+- A listed park with no cells is reported as zeros.
 - Where a ray rounds to the next cell depends on its distance from the map's edge, so cropping a map
   can move a shadow's edge by a cell.
-- Heights are within 500 km of zero, so that they fit the 32-bit loops. There's no value for "no data".
-- One sweep's suns add up to at most a leap year of minutes.
-- The sample job takes a sun for every 15 minutes of solar time, from sunrise to sunset.
-- Runs of the job in one folder take turns, by locking the folder itself and shadow_job.lock, which
-  stays there. Each prints its own CSV, and the rasters are those of the last to finish.
-- The job's folder may have any name, even one that isn't UTF-8.
-- A run's map is the one that's there when it starts, even if it then waits its turn. Touching an input
-  counts as writing to it, and so does saving the same cells again.
-- The job replaces its three rasters only once it has swept the whole map, so it needs disk space for
-  both sets. A link in a raster's place is replaced, and not written through. A folder there fails the run.
-- A run that's killed may leave `.partial` files, which the next run removes. If it's killed just as
-  it replaces the rasters, some may be missing, but those that are there are whole and from one run.
-  The old ones that it had set aside are then kept, as `.partial` files, until all three are in place again.
+- Heights are within 500 km of zero, so that they fit the 32-bit loops.
+- Memory grows with the parks, and by 12 to 17 bytes for each column and sun. With effects, it also grows
+  with the proposals whose shadows overlap or reach an open park.
+
+### The job
+- Its suns are by solar time, from sunrise to sunset.
+- Its percentages are of the whole day's loss, and are rounded once. With effects, it leaves out a line
+  whose last three figures are all 0 for the whole day.
+- On the 6,000 by 4,000 sample city, effects take at most ten times as long.
+- `CELL_MM` is at most 1,000,000. The folder may have any name, even one that isn't UTF-8.
+- A run finishes in the folder that it began in, even if that's renamed or a link to it is repointed.
+- A run locks the folder itself and shadow_job.lock, which stays there. If several machines share the
+  folder, only that file keeps their runs apart. The rasters are those of the last run to finish.
+- A run's map is the one that's there when it starts, even if it then waits its turn. If an input is
+  written to, cut short or only touched after that, the error names it.
+- The job watches each input's size, modification time and checksum, so it can miss three kinds of write.
+  With the first two, the figures are still wholly those of the map that it began with.
+  - One comes after the new rasters are written, while they're put in place or the CSV is printed.
+  - One keeps the size and time, as a write through a memory map may, and either is to cells that have
+    been read for the last time, or is undone before they're read.
+  - One is part of a save that's under way as the run begins, and that writes nothing more.
+- The three rasters are replaced only once the whole map is swept, so a run needs disk space for both
+  sets. A link in a raster's place is replaced, and not written through. A folder there fails the run.
+- While they're replaced, the old rasters are set aside under names like before.u32.old1.partial, and
+  renaming them gets them back. They're kept until all three rasters are in place again. If a run that
+  fails can't remove a new raster, its error names that too.
+- A run that's killed may leave `.partial` drafts, which the next run removes. If it's killed just as it
+  replaces the rasters, some may be missing, but those that are there are whole and from one run.
 - A run whose rasters are in place succeeds even if it can't remove the old ones. The next run tries again.
