@@ -109,8 +109,9 @@ shares and call `percents_of`.
 These hold of the library's Stet source for any map, suns and parks. The claims are on the calls in
 shadows.stet, and rules.stet defines their terms. The files named `*_proofs.stet` prove what follows.
 
-- A cell gets a sun's minutes exactly when it isn't built over and no cell on its ray is in the way. The
-  ray stays within a cell and a millimeter of the true line to the sun, however long it is.
+- A cell gets a sun's minutes exactly when it isn't built over and no cell on its ray is in the way.
+- However long a ray is, it stays less than a cell from the true line to the sun. Whatever blocks it is higher
+  than that line, and whatever it clears is less than a millimeter above it.
 - Raising buildings never adds sunlight to an unchanged cell. If nothing is lowered, no park gains any.
 - Ground that's already in shade is never a new loss.
 - A cell that's built over loses all that it has today, and no more, to its own proposal.
