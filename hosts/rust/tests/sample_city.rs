@@ -3,23 +3,17 @@ mod common;
 mod model;
 
 use common::job::run;
-use common::{files, folder_of, read_cells, run_example, Files, OUTPUTS};
+use common::maps::sample_city;
+use common::{files, read_cells, OUTPUTS};
 use model::{args, City};
 use std::collections::BTreeSet;
-use std::{ffi::OsStr, fs, os::unix::ffi::OsStrExt, path::Path, path::PathBuf};
+use std::{ffi::OsStr, fs, os::unix::ffi::OsStrExt, path::Path};
 
 /// The strip is 20 km wide.
 const WIDTH: usize = 20_000;
 
 /// The sample city's streets are one park, of millions of cells.
 const STREETS: i32 = 1;
-
-fn sample_city(name: impl AsRef<Path>, width: usize, rows: usize) -> PathBuf {
-    let folder = folder_of(name, &Files::new());
-    fs::remove_dir(&folder).unwrap(); // The example has to make it.
-    run_example("sample_city", &[folder.as_ref(), width.to_string().as_ref(), rows.to_string().as_ref()]);
-    folder
-}
 
 #[test]
 fn the_readmes_example_prints_what_it_shows() {

@@ -1,6 +1,7 @@
 //! The maps that several files of tests run the job on.
-use super::{folder_of, write_cells, Files, INPUTS};
-use std::path::PathBuf;
+use super::{folder_of, run_example, write_cells, Files, INPUTS};
+use std::fs;
+use std::path::{Path, PathBuf};
 
 /// Writes a map in a new folder. `cell` gives each cell's existing height, proposed height, proposal and park.
 pub fn map(name: &str, width: usize, rows: usize, cell: impl Fn(usize, usize) -> [i32; 4]) -> PathBuf {
@@ -10,6 +11,14 @@ pub fn map(name: &str, width: usize, rows: usize, cell: impl Fn(usize, usize) ->
         write_cells(&folder, name, &cells);
     }
 
+    folder
+}
+
+/// Has examples/sample_city.rs write its city in a new folder.
+pub fn sample_city(name: impl AsRef<Path>, width: usize, rows: usize) -> PathBuf {
+    let folder = folder_of(name, &Files::new());
+    fs::remove_dir(&folder).unwrap(); // The example has to make it.
+    run_example("sample_city", &[folder.as_ref(), width.to_string().as_ref(), rows.to_string().as_ref()]);
     folder
 }
 

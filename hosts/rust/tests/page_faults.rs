@@ -1,0 +1,63 @@
+//! Counts the job's page faults. Memory that it gives back to the system after one row and takes again for the
+//! next costs time, but too little to tell from the noise of a single run. The count of faults hardly varies.
+mod common;
+
+use common::job;
+use common::maps::sample_city;
+use std::io::{Read, Write};
+use std::process::{Command, Stdio};
+use std::{fs, path::Path};
+
+/// Runs the job, which has to succeed, and returns its CSV and its count of minor page faults.
+fn run_counted(folder: &Path, args: &str) -> (String, usize) {
+    // With several threads, the count would depend on the machine, and on which thread takes which sun.
+    let mut run = job::command(folder, args).env_clear().env("STET_CORES", "1").spawn().unwrap();
+    let mut csv = String::new();
+    run.stdout.take().unwrap().read_to_string(&mut csv).unwrap();
+
+    // The run has ended, but Linux keeps its counts until it's waited for.
+    let stat = fs::read_to_string(format!("/proc/{}/stat", run.id())).unwrap();
+    job::finish(run).unwrap();
+    (csv, stat.split(' ').nth(9).unwrap().parse().unwrap())
+}
+
+fn md5(text: &str) -> String {
+    let mut md5sum = Command::new("md5sum").stdin(Stdio::piped()).stdout(Stdio::piped()).spawn().unwrap();
+    md5sum.stdin.take().unwrap().write_all(text.as_bytes()).unwrap();
+    String::from_utf8(md5sum.wait_with_output().unwrap().stdout).unwrap()[..32].to_owned()
+}
+
+/// Each run is the arguments after the latitude, the MD5 of the CSV, and the faults that it may have, give or
+/// take a tenth.
+fn check_sample_city(width: usize, rows: usize, runs: &[(&str, &str, usize)]) {
+    let folder = sample_city(format!("faults_{width}"), width, rows);
+    for &(args, csv_md5, budget) in runs {
+        let (csv, faults) = run_counted(&folder, &format!("{width} 1000 51.5 {args}"));
+        assert_eq!(md5(&csv), csv_md5, "day {args}");
+        assert!(faults <= budget + budget / 10, "day {args} had {faults} faults, for a budget of {budget}");
+    }
+
+    fs::remove_dir_all(folder).unwrap();
+}
+
+#[test]
+fn a_whole_city_keeps_to_its_faults_in_summer_and_in_spring() {
+    let summer = ("172", "ed0ef688129ad376e380c497a40ae889", 5400);
+    let spring = ("80", "0d884036a3e765a2753e7c2b584b4a30", 4100);
+    check_sample_city(6000, 4000, &[summer, spring]);
+}
+
+#[test]
+fn a_very_wide_city_keeps_to_its_faults() {
+    check_sample_city(20_000, 1000, &[("172", "560c0984243bbdfe10d74ea183439a4d", 91_000)]);
+}
+
+#[test]
+fn a_wide_city_keeps_to_its_faults_with_effects() {
+    check_sample_city(8000, 500, &[("172 --effects", "44b36f5f490c0e2c19f25e312723d7c0", 9700)]);
+}
+
+#[test]
+fn a_narrow_city_keeps_to_its_faults() {
+    check_sample_city(1000, 4000, &[("172", "b9d3ab3b7cb6478f2a35de79bb130c5e", 340)]);
+}
