@@ -2,16 +2,21 @@
 //! next costs time, but too little to tell from the noise of a single run. The count of faults hardly varies.
 mod common;
 
-use common::job;
-use common::maps::sample_city;
+use common::job::{self, in_london};
+use common::maps::{map, sample_city};
 use std::io::{Read, Write};
 use std::process::{Command, Stdio};
 use std::{fs, path::Path};
 
+/// Whether glibc gives a freed list back to the system depends on what lies beside it, which even the folder's
+/// name can change. With these settings it always does, so a run has a fault for each page of each list it makes.
+const KEEP_NOTHING: &str = "glibc.malloc.mmap_threshold=4096:glibc.malloc.top_pad=0";
+
 /// Runs the job, which has to succeed, and returns its CSV and its count of minor page faults.
-fn run_counted(folder: &Path, args: &str) -> (String, usize) {
+fn run_counted(folder: &Path, args: &str, malloc_settings: &str) -> (String, usize) {
     // With several threads, the count would depend on the machine, and on which thread takes which sun.
-    let mut run = job::command(folder, args).env_clear().env("STET_CORES", "1").spawn().unwrap();
+    let settings = [("STET_CORES", "1"), ("GLIBC_TUNABLES", malloc_settings)];
+    let mut run = job::command(folder, args).env_clear().envs(settings).spawn().unwrap();
     let mut csv = String::new();
     run.stdout.take().unwrap().read_to_string(&mut csv).unwrap();
 
@@ -19,6 +24,36 @@ fn run_counted(folder: &Path, args: &str) -> (String, usize) {
     let stat = fs::read_to_string(format!("/proc/{}/stat", run.id())).unwrap();
     job::finish(run).unwrap();
     (csv, stat.split(' ').nth(9).unwrap().parse().unwrap())
+}
+
+/// Returns how many lists as wide as the map a run makes for each row. It compares a short map with a longer one,
+/// which leaves out all that's made just once.
+fn lists_per_row(width: usize, args: &str) -> f64 {
+    let (short, long) = (10, 40);
+    let [fewer, more] = [short, long].map(|rows| {
+        let (tower, lawn) = ([0, 2000, 7, 0], [0, 0, 0, 1]);
+        let folder = map("lists", width, rows, |x, y| if (x + y).is_multiple_of(5) { tower } else { lawn });
+        run_counted(&folder, args, KEEP_NOTHING).1 as f64
+    });
+
+    let pages_per_list = (4 * width).div_ceil(4096);
+    (more - fewer) / (pages_per_list * (long - short)) as f64
+}
+
+#[test]
+fn the_only_lists_that_are_made_for_each_row_are_the_three_that_the_library_returns() {
+    let mut seed = 1_u64;
+    for (days, sweeps) in [(1..70, 1.0), (100..250, 2.0), (280..367, 1.0)] {
+        for flag in ["", " --effects"] {
+            seed = seed.wrapping_mul(6_364_136_223_846_793_005).wrapping_add(1_442_695_040_888_963_407);
+            let width = 4000 + (seed >> 33) as usize % 40_000;
+            let day = days.start + (seed >> 20) as u32 % (days.end - days.start);
+
+            let args = in_london(width, day) + flag;
+            let lists = lists_per_row(width, &args) / sweeps;
+            assert_eq!(lists.round(), 3.0, "{args} makes {lists:.1} lists for each row of a sweep");
+        }
+    }
 }
 
 fn md5(text: &str) -> String {
@@ -32,7 +67,7 @@ fn md5(text: &str) -> String {
 fn check_sample_city(width: usize, rows: usize, runs: &[(&str, &str, usize)]) {
     let folder = sample_city(format!("faults_{width}"), width, rows);
     for &(args, csv_md5, budget) in runs {
-        let (csv, faults) = run_counted(&folder, &format!("{width} 1000 51.5 {args}"));
+        let (csv, faults) = run_counted(&folder, &format!("{width} 1000 51.5 {args}"), "");
         assert_eq!(md5(&csv), csv_md5, "day {args}");
         assert!(faults <= budget + budget / 10, "day {args} had {faults} faults, for a budget of {budget}");
     }
