@@ -4,6 +4,7 @@ mod common;
 
 use common::job::{self, in_london};
 use common::maps::{map, sample_city};
+use std::ffi::{c_int, c_ulong};
 use std::io::{Read, Write};
 use std::process::{Command, Stdio};
 use std::{fs, path::Path};
@@ -12,8 +13,23 @@ use std::{fs, path::Path};
 /// name can change. With these settings it always does, so a run has a fault for each page of each list it makes.
 const KEEP_NOTHING: &str = "glibc.malloc.mmap_threshold=4096:glibc.malloc.top_pad=0";
 
+/// Linux now and then gives a run a huge page, which hides hundreds of faults. This stops that for every run that
+/// begins afterward.
+fn turn_off_huge_pages() {
+    const PR_SET_THP_DISABLE: c_int = 41;
+    extern "C" {
+        fn prctl(option: c_int, ...) -> c_int;
+    }
+
+    let (on, unused): (c_ulong, c_ulong) = (1, 0);
+    // SAFETY: This option only takes numbers, and touches no memory.
+    assert_eq!(unsafe { prctl(PR_SET_THP_DISABLE, on, unused, unused, unused) }, 0);
+}
+
 /// Runs the job, which has to succeed, and returns its CSV and its count of minor page faults.
 fn run_counted(folder: &Path, args: &str, malloc_settings: &str) -> (String, usize) {
+    turn_off_huge_pages();
+
     // With several threads, the count would depend on the machine, and on which thread takes which sun.
     let settings = [("STET_CORES", "1"), ("GLIBC_TUNABLES", malloc_settings)];
     let mut run = job::command(folder, args).env_clear().envs(settings).spawn().unwrap();
@@ -31,8 +47,9 @@ fn run_counted(folder: &Path, args: &str, malloc_settings: &str) -> (String, usi
 fn lists_per_row(width: usize, args: &str) -> f64 {
     let (short, long) = (10, 40);
     let [fewer, more] = [short, long].map(|rows| {
-        let (tower, lawn) = ([0, 2000, 7, 0], [0, 0, 0, 1]);
-        let folder = map("lists", width, rows, |x, y| if (x + y).is_multiple_of(5) { tower } else { lawn });
+        // With effects, a ray takes memory when it first meets a proposal. These walls meet them all at the start.
+        let (wall, lawn) = ([0, 2000, 7, 0], [0, 0, 0, 1]);
+        let folder = map("lists", width, rows, |_, y| if y.is_multiple_of(3) { wall } else { lawn });
         run_counted(&folder, args, KEEP_NOTHING).1 as f64
     });
 
