@@ -5,7 +5,8 @@
 //! check. Not every write changes those, so each pass over a file also has to find the checksum that it had at
 //! the start.
 use crate::folder::{Folder, Place};
-use crate::raster::{cells, Raster};
+use crate::raster::{decode, Raster};
+use crate::Result;
 use std::hash::{DefaultHasher, Hash, Hasher};
 use std::io::{self, ErrorKind};
 use std::time::SystemTime;
@@ -34,33 +35,43 @@ impl Inputs {
         Ok(Inputs { layers, rows })
     }
 
-    /// Reads the map in an order that has each row once, and gives each with its number. Only the last row shows
-    /// whether a file's checksum has changed, and then an error takes its place. So trust none until the end.
-    pub fn checked_rows<'a>(
-        &'a mut self,
-        order: impl Iterator<Item = u64> + 'a,
-    ) -> impl Iterator<Item = io::Result<(u64, Row)>> + 'a {
+    /// Reads the map in an order that has each row once, and lends each to `visit` with its number. Only the
+    /// last row shows whether a file's checksum has changed, and then an error takes its place. So trust none
+    /// until the end. `visit` may also work in the list that the bytes were read into, which saves a second one.
+    pub fn checked_rows(
+        &mut self,
+        order: impl Iterator<Item = u64>,
+        mut visit: impl FnMut(u64, &Row, &mut Vec<u8>) -> Result<()>,
+    ) -> Result<()> {
         let [mut existing, mut proposed, mut proposals, mut parks] = self.layers.each_mut().map(Pass::new);
-        order.map(move |y| {
-            let row = Row {
-                existing: cells(&existing.read(y)?, i32::from_le_bytes),
-                proposed: cells(&proposed.read(y)?, i32::from_le_bytes),
-                proposals: cells(&proposals.read(y)?, u32::from_le_bytes),
-                parks: cells(&parks.read(y)?, u32::from_le_bytes),
-            };
+        let mut row = Row { existing: vec![], proposed: vec![], proposals: vec![], parks: vec![] };
+        let mut bytes = Vec::new();
+        for y in order {
+            decode(existing.read(y, &mut bytes)?, i32::from_le_bytes, &mut row.existing);
+            decode(proposed.read(y, &mut bytes)?, i32::from_le_bytes, &mut row.proposed);
+            decode(proposals.read(y, &mut bytes)?, u32::from_le_bytes, &mut row.proposals);
+            decode(parks.read(y, &mut bytes)?, u32::from_le_bytes, &mut row.parks);
+            visit(y, &row, &mut bytes)?;
+        }
 
-            Ok((y, row))
-        })
+        Ok(())
     }
 
-    /// The same for just the parks, without the rows' numbers.
-    pub fn checked_parks<'a>(
-        &'a mut self,
-        order: impl Iterator<Item = u64> + 'a,
-    ) -> impl Iterator<Item = io::Result<Vec<u32>>> + 'a {
+    /// The same for just the parks, with each row's place in the order instead of its number.
+    pub fn checked_parks(
+        &mut self,
+        order: impl Iterator<Item = u64>,
+        mut visit: impl FnMut(usize, &[u32]),
+    ) -> io::Result<()> {
         let [.., parks] = &mut self.layers;
         let mut pass = Pass::new(parks);
-        order.map(move |y| Ok(cells(&pass.read(y)?, u32::from_le_bytes)))
+        let (mut bytes, mut ids) = (Vec::new(), Vec::new());
+        for (n, y) in order.enumerate() {
+            decode(pass.read(y, &mut bytes)?, u32::from_le_bytes, &mut ids);
+            visit(n, &ids);
+        }
+
+        Ok(())
     }
 
     /// Fails if a file's size or modification time has changed.
@@ -93,16 +104,17 @@ impl Source {
         Ok(Source { first_stamp: raster.stamp()?, place, raster })
     }
 
-    fn read(&mut self, y: u64) -> io::Result<Vec<u8>> {
-        match self.raster.read(y) {
+    fn read<'b>(&mut self, y: u64, bytes: &'b mut Vec<u8>) -> io::Result<&'b [u8]> {
+        match self.raster.read(y, bytes) {
             Err(error) if error.kind() == ErrorKind::UnexpectedEof => Err(self.written_to()),
-            other => other,
+            other => other.map(|()| bytes.as_slice()),
         }
     }
 
     /// A file's checksum is the same in whichever order its rows are read.
     fn read_checksum(&mut self) -> io::Result<u64> {
-        (0..self.raster.rows).try_fold(0, |so_far, y| Ok(so_far ^ checksum(y, &self.read(y)?)))
+        let mut bytes = Vec::new();
+        (0..self.raster.rows).try_fold(0, |so_far, y| Ok(so_far ^ checksum(y, self.read(y, &mut bytes)?)))
     }
 
     fn check_stamp(&self) -> io::Result<()> {
@@ -151,9 +163,9 @@ impl Pass<'_> {
     }
 
     /// Reads a row. If it's the last, this also checks the whole pass.
-    fn read(&mut self, y: u64) -> io::Result<Vec<u8>> {
-        let bytes = self.input.source.read(y)?;
-        self.checksum ^= checksum(y, &bytes);
+    fn read<'b>(&mut self, y: u64, bytes: &'b mut Vec<u8>) -> io::Result<&'b [u8]> {
+        let bytes = self.input.source.read(y, bytes)?;
+        self.checksum ^= checksum(y, bytes);
         self.rows_left -= 1;
         if self.rows_left == 0 {
             self.input.check_checksum(self.checksum)?;

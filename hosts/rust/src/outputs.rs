@@ -27,10 +27,10 @@ impl<'a> Outputs<'a> {
         Ok(outputs)
     }
 
-    /// Adds one sweep's minutes to a row.
-    pub fn add(&mut self, y: u64, light: &Light) -> io::Result<()> {
+    /// Adds one sweep's minutes to a row. `bytes` is just room to work in.
+    pub fn add(&mut self, y: u64, light: &Light, bytes: &mut Vec<u8>) -> io::Result<()> {
         let minutes = [&light.before, &light.after, &light.lost];
-        self.drafts.iter_mut().zip(minutes).try_for_each(|(draft, minutes)| draft.add(y, minutes))
+        self.drafts.iter_mut().zip(minutes).try_for_each(|(draft, minutes)| draft.add(y, minutes, bytes))
     }
 
     pub fn sync(&self) -> io::Result<()> {

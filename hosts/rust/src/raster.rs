@@ -1,4 +1,7 @@
 //! A file of little-endian 32-bit numbers, read or written a row at a time.
+//!
+//! A row goes into a list that the caller keeps for the next one. If a wide map's lists were freed after each row,
+//! their memory would go back to the system, and taking it again would cost a fault for every page.
 use crate::folder::Place;
 use std::fs::{File, OpenOptions};
 use std::io::{self, Read, Seek, SeekFrom, Write};
@@ -35,20 +38,22 @@ impl Raster {
         Ok((metadata.len(), metadata.modified()?))
     }
 
-    pub fn read(&mut self, y: u64) -> io::Result<Vec<u8>> {
-        let mut bytes = vec![0; self.row_bytes as usize];
+    /// Reads a row in place of whatever `bytes` holds.
+    pub fn read(&mut self, y: u64, bytes: &mut Vec<u8>) -> io::Result<()> {
+        bytes.resize(self.row_bytes as usize, 0);
         self.file.seek(SeekFrom::Start(y * self.row_bytes))?;
-        self.file.read_exact(&mut bytes)?;
-        Ok(bytes)
+        self.file.read_exact(bytes)
     }
 
-    /// Adds an amount to each cell of a row.
-    pub fn add(&mut self, y: u64, amounts: &[u32]) -> io::Result<()> {
-        let cells = cells(&self.read(y)?, u32::from_le_bytes);
-        let sums: Vec<_> =
-            cells.iter().zip(amounts).map(|(cell, more)| (cell + more).to_le_bytes()).collect();
+    /// Adds an amount to each cell of a row. `bytes` is just room to work in.
+    pub fn add(&mut self, y: u64, amounts: &[u32], bytes: &mut Vec<u8>) -> io::Result<()> {
+        self.read(y, bytes)?;
+        for (cell, more) in bytes.as_chunks_mut().0.iter_mut().zip(amounts) {
+            *cell = (u32::from_le_bytes(*cell) + more).to_le_bytes();
+        }
+
         self.file.seek(SeekFrom::Start(y * self.row_bytes))?;
-        self.file.write_all(sums.as_flattened())
+        self.file.write_all(bytes)
     }
 
     /// Waits until it's on the disk, which may only now turn out to be full.
@@ -57,6 +62,8 @@ impl Raster {
     }
 }
 
-pub fn cells<T>(row: &[u8], decode: impl Fn([u8; 4]) -> T) -> Vec<T> {
-    row.chunks_exact(4).map(|cell| decode([cell[0], cell[1], cell[2], cell[3]])).collect()
+/// Decodes a row in place of whatever `cells` holds.
+pub fn decode<T>(bytes: &[u8], from_bytes: impl Fn([u8; 4]) -> T, cells: &mut Vec<T>) {
+    cells.clear();
+    cells.extend(bytes.as_chunks().0.iter().map(|&cell| from_bytes(cell)));
 }

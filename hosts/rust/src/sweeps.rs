@@ -39,14 +39,15 @@ fn sweep(
     let order = (0..rows).map(|n| if edge == Edge::North { n } else { rows - 1 - n });
     let new_mapper = if args.has_effects { Mapper::with_effects } else { Mapper::new };
     let mut mapper = new_mapper(args.width as usize, suns, &list_parks(inputs, order.clone())?)?;
-    for row in inputs.checked_rows(order) {
-        let (y, row) = row?;
-        let output = mapper.push(&row).map_err(|error| format!("row {y}: {error}"))?;
-        outputs.add(y, &output.light)?;
+    inputs.checked_rows(order, |y, row, bytes| {
+        let output = mapper.push(row).map_err(|error| format!("row {y}: {error}"))?;
+        outputs.add(y, &output.light, bytes)?;
         for report in &output.passed {
             parks.entry(report.park).or_default().add(report);
         }
-    }
+
+        Ok(())
+    })?;
 
     Ok(mapper.finish()?)
 }
@@ -54,11 +55,10 @@ fn sweep(
 /// Finds each park's last row, in the order of a sweep.
 fn list_parks(inputs: &mut Inputs, order: impl Iterator<Item = u64>) -> io::Result<Vec<Park>> {
     let mut last_rows = BTreeMap::new();
-    for (n, ids) in inputs.checked_parks(order).enumerate() {
-        let mut ids = ids?;
-        ids.dedup();
-        last_rows.extend(ids.into_iter().filter(|&id| id != 0).map(|id| (id, n)));
-    }
+    inputs.checked_parks(order, |n, ids| {
+        let ids = ids.chunk_by(u32::eq).map(|run| run[0]);
+        last_rows.extend(ids.filter(|&id| id != 0).map(|id| (id, n)));
+    })?;
 
     Ok(last_rows.into_iter().map(|(id, last_row)| Park { id, last_row }).collect())
 }
