@@ -140,11 +140,13 @@ time or memory, which were measured by hand. The range of each number is checked
 - The claims take the limits of a leap year and 500 km from the code, so only a test checks those numbers.
 - If nothing is lowered, building more never makes a park's loss smaller.
 - A ray forgets a proposal once its shadow ends, so that memory doesn't grow with the rows.
+- The job reuses its memory from row to row, apart from what the library returns. Tests count its page faults.
 
 The library's tests are in tests/ and beside its modules, and the job's are in hosts/rust/tests. Both compare
-random cities with slow models that look from each cell toward each sun. The largest map that's tested is
-20,000 by 500. Other tests stop the job at each call that touches a file, and there change an input, start
-another run, fail the call or kill the job. Power cuts and folders that several machines share aren't tested.
+random cities with slow models that look from each cell toward each sun. The largest map that's checked
+against a model is 20,000 by 500. Two larger ones, 6,000 by 4,000 and 20,000 by 1,000, have to keep their CSVs.
+Other tests stop the job at each call that touches a file, and there change an input, start another run, fail
+the call or kill the job. Power cuts and folders that several machines share aren't tested.
 
 To check everything, run `stet prove --thorough` and then `stet test --thorough --scripts`. The job's tests
-need Linux and a C compiler.
+need Linux with glibc, md5sum and a C compiler.

@@ -1,4 +1,4 @@
-//! Runs the job on the sample city: README.md's example, and a strip that's the largest map to be tested.
+//! Runs the job on the sample city: README.md's example, and a strip that's the largest map to meet the model.
 mod common;
 mod model;
 
